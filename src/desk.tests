@@ -1,0 +1,37 @@
+// Helpers that run requests as talk.stet does, but with no network or disk.
+import server/saved_state
+import ./commands
+import ./protocol
+import ./queries
+import ./replies { Reply }
+import ./state { State }
+
+// Returns the reply. Any change has to pass the store's rules.
+pub fn send(edit state: State, line: Str) -> Text {
+  var after = copy state, tx = saved_state.fake_tx("", Moment.epoch())
+  reply = respond(edit after, line) catch e { return "ERR {e.code.name} {e.message}" }
+  saved_state.run_rules(state, after, edit tx)
+  expect tx.broken_rule is none
+
+  state = after
+  (reply.rows + ["OK {reply.summary}"]).join("\n")
+}
+
+fn respond(edit state: State, line: Str) -> Reply {
+  match protocol.parse(line) {
+    :query(query) => queries.run(state, query)
+    :command(command) => commands.run(edit state, command)
+    :quit => Reply("bye")
+  }
+}
+
+// Sends each line, and expects none to be refused.
+pub fn send_all(edit state: State, lines: [Str]) {
+  for line in lines { expect not send(edit state, line).starts_with("ERR") }
+}
+
+pub fn state_after(lines: [Str]) -> State {
+  var state = State {}
+  send_all(edit state, lines)
+  state
+}

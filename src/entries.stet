@@ -1,0 +1,31 @@
+// The account of one import entry. Other modules can't write its fields.
+import time { Date }
+import server/store
+import ./rejection { Rejection }
+import ./values { EntryId, Part, Quantity }
+
+pub type Entry {
+  pub readonly id: EntryId,
+  pub readonly part: Part,
+  pub readonly date: Date,
+  pub readonly deadline: Date,  // the last day on which its parts may be exported
+  pub readonly arrived: Quantity,
+  pub readonly exported: Quantity,
+  pub readonly scrapped: Quantity,
+  pub readonly remaining: Quantity,
+}
+  // **Balance.** Everything that arrived is accounted for.
+  claim @exported + @scrapped + @remaining == @arrived
+
+pub Entry is store.Row
+
+pub fn Entry.new(id: EntryId, part: Part, arrived: Quantity, date: Date, deadline: Date) -> Entry {
+  claim succeeds == (date <= deadline)
+  claim if succeeds { result.arrived == arrived and result.remaining == arrived }
+
+  if deadline < date {
+    fail Rejection(:dates, "the deadline is before the entry's date")
+  }
+
+  Entry { id, part, date, deadline, arrived, exported: 0, scrapped: 0, remaining: arrived }
+}

@@ -1,0 +1,12 @@
+// Why a request was refused. The client gets "ERR", the code's name and the message.
+
+pub data Rejection { code: Code, message: Text }
+
+pub type Code =
+  | unknown  // There's no such command.
+  | syntax   // An argument is missing, malformed or out of range.
+  | missing  // Nothing has that name.
+  | exists   // Something already has that name.
+  | dates    // Two dates are in the wrong order.
+
+pub fn Rejection.new(code: Code, take message: Text) -> Rejection { Rejection { code, message } }

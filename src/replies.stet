@@ -1,0 +1,16 @@
+// The text of replies.
+import ./entries { Entry }
+import ./values { Amount }
+
+// The client gets the rows, and then "OK" and the summary.
+pub data Reply { rows: List<Text> = [], summary: Text }
+
+pub fn Reply.new(take summary: Text) -> Reply { Reply { summary } }
+
+pub fn amount(value: Amount) -> Text { value.text().without_trailing_zeros() }
+
+pub fn entry_row(entry: Entry) -> Text {
+  "ENTRY {entry.id} {entry.part} date={entry.date} deadline={entry.deadline}"
+    + " arrived={amount(entry.arrived)} exported={amount(entry.exported)}"
+    + " scrapped={amount(entry.scrapped)} remaining={amount(entry.remaining)}"
+}

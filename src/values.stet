@@ -1,0 +1,20 @@
+// Names and quantities. Each one's range is part of its type, so it's checked where it's read, from
+// a request or from the disk.
+
+pub const max_name_size = 40
+
+pub type EntryId = distinct Text where is_name(Str(it))
+pub type Part = distinct Text where is_name(Str(it))
+
+// Names are kept in upper case, so that one entry can't be recorded under two spellings.
+fn is_name(text: Str) -> Bool {
+  1 <= text.size <= max_name_size
+    and text.bytes.all(c => c is 'A'..='Z' | '0'..='9' | '-' | '_' | '.' | '/')
+}
+
+// An exact number of a part's own units, such as pieces, meters or kilograms.
+pub type Amount = Decimal(6)
+
+pub const max_quantity: Amount = 1_000_000_000_000
+
+pub type Quantity = Amount where 0 <= it <= max_quantity

@@ -1,0 +1,52 @@
+// Reads the arguments of a request, one word at a time.
+import time { Date }
+import ./rejection { Rejection }
+import ./values { Amount, EntryId, Part, Quantity, max_name_size, max_quantity }
+
+pub type Words { rest: Str }
+
+pub fn Words.new(line: Str) -> Words { Words { rest: line.trim() } }
+
+// Returns an empty word at the end of the line.
+pub fn Words.next(edit self) -> Text {
+  (word, rest) = @rest.cut(' ')
+  @rest = (rest else "").trim_start()
+  word
+}
+
+pub fn Words.is_empty(self) -> Bool { @rest.is_empty() }
+
+pub fn Words.entry(edit self) -> EntryId {
+  EntryId.of(@next().upper_ascii()) else fail expected_name("an entry")
+}
+
+pub fn Words.part(edit self) -> Part {
+  Part.of(@next().upper_ascii()) else fail expected_name("a part")
+}
+
+pub fn Words.date(edit self) -> Date {
+  Date.parse(@next()) else fail expected("a date, such as 2026-03-01")
+}
+
+pub fn Words.quantity(edit self) -> Quantity {
+  parse_quantity(@next())
+    else fail expected("a quantity up to {max_quantity.to_int(:down)}, with at most 6 decimals")
+}
+
+pub fn Words.positive_quantity(edit self) -> Quantity {
+  quantity = @quantity()
+  if quantity == 0 { fail expected("a quantity above 0") }
+  quantity
+}
+
+// Signs and exponents are refused, since a word such as 2E4 is more likely a misplaced part.
+fn parse_quantity(word: Str) -> Quantity? {
+  if not word.bytes.all(c => c is '0'..='9' | '.') { return none }
+  Quantity.of(try Amount.read(word))
+}
+
+pub fn expected(what: Str) -> Rejection { Rejection(:syntax, "expected {what}") }
+
+fn expected_name(what: Str) -> Rejection {
+  expected("the name of {what}: up to {max_name_size} letters, digits and - _ . /")
+}
