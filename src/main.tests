@@ -4,8 +4,26 @@ import server/scenarios { checkpoint, power_loss, send_sigterm, set_disk_fault, 
 
 with scenarios
 
+fn token(clerk: Str) -> Text { "{clerk}-0123456789abcdef" }
+
+// Starts the server, with Ana and Luis each signed in on a connection of their own.
 fn with_server(scenario: fn()) {
-  scenarios.run(main, settings: ["--listen", "127.0.0.1:8090"], scenario)
+  tokens = "TOKENS=ana:{token("ana")},luis:{token("luis")}"
+  scenarios.run(main, settings: [tokens, "--listen", "127.0.0.1:8090"], () => {
+    for clerk in ["ana", "luis"] { sign_in(clerk) }
+
+    scenario()
+  })
+}
+
+// The connection has the clerk's name.
+fn sign_in(clerk: Str) {
+  expect send(clerk, "LOGIN {token(clerk)}") == "OK hello {clerk}"
+}
+
+fn reconnect(clerk: Str) {
+  scenarios.close(clerk)
+  sign_in(clerk)
 }
 
 // Sends a request on the named connection, which stays open. Returns the reply, which is empty if
@@ -16,12 +34,31 @@ fn send(connection: Str, request: Str) -> Text {
 
 const import_bolts = "IMPORT E1 BOLT 100 2026-01-10 2027-07-10"
 
+test "nothing is run for a client that doesn't begin with a good token" {
+  with_server(() => {
+    first_line = each(import_bolts, "", "LOGIN", "LOGIN ana", "LOGIN {token("ana")} x")
+    reply = write_bytes("stranger", "{first_line}\nLOGIN {token("ana")}\n{import_bolts}\n", 1s)
+    expect reply.bytes().starts_with("ERR login") and reply.is_closed()
+    expect send("ana", "ENTRY E1") == "ERR missing there is no entry E1"
+  })
+}
+
+test "a signed-in clerk may be silent for longer than a stranger" {
+  with_server(() => {
+    _ = write_bytes("silent", "", 1s)
+    scenarios.wait(2m)
+    expect write_bytes("silent", "", 1s).is_closed()
+    expect send("ana", import_bolts) == "OK imported"
+  })
+}
+
 test "a confirmed import survives a power failure" {
   with_server(() => {
-    expect send("before", import_bolts) == "OK imported"
+    expect send("ana", import_bolts) == "OK imported"
     power_loss()
     start([])
-    expect send("after", "ENTRY E1").ends_with("remaining=100\nOK end")
+    reconnect("ana")
+    expect send("ana", "ENTRY E1").ends_with("remaining=100\nOK end")
   })
 }
 

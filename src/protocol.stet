@@ -10,6 +10,14 @@ pub type Query = | entry(id: EntryId)
 
 pub type Command = | add_entry(entry: Entry)
 
+// Returns the token, or none if the line isn't a LOGIN.
+pub fn parse_login(line: [u8]) -> Text? {
+  var words = Words(try line.utf8())
+  if words.next().upper_ascii() != "LOGIN" { return none }
+  token = words.next()
+  if words.is_empty() { token } else { none }
+}
+
 pub fn parse(line: [u8]) -> Request {
   var words = Words(line.utf8() else fail Rejection(:unknown, "a request has to be UTF-8"))
   request: Request = match words.next().upper_ascii() {

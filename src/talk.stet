@@ -2,6 +2,8 @@
 // what's on disk.
 import error
 import net
+import server/auth_throttle
+import server/config
 import server/listener
 import server/rules
 import server/store
@@ -12,17 +14,42 @@ import ./rejection { Rejection }
 import ./replies { Reply }
 import ./state { database }
 
+const max_login_size = 512
 const max_line_size = 64 << 10
+const clerk_idle_timeout = 30m  // A clerk may be away looking for a document.
 
 pub const options: listener.Options = listener.Options {
-  idle_timeout: 30m,  // A clerk may be away looking for a document.
   request_read_timeout: 1m,
   shutdown_timeout: 10s,
   files_per_connection: 0,
   memory_per_connection: 4 * max_line_size,
 }
 
-pub fn handle_connection(edit connection: listener.Connection) {
+pub fn handle_connection(edit connection: listener.Connection, tokens: config.Tokens) {
+  clerk = sign_in(edit connection, tokens) else return
+  connection.send("OK hello {clerk}\n")
+  connection.idle_timeout = clerk_idle_timeout
+  serve_clerk(edit connection)
+}
+
+// Returns the clerk's name. A connection gets one try, and is told why if that fails.
+fn sign_in(edit connection: listener.Connection, tokens: config.Tokens) -> Text? {
+  connection.mark_idle()
+  token = protocol.parse_login(connection.read_line(max_login_size)) else {
+    connection.send("ERR login begin with LOGIN and your token\n")
+    return none
+  }
+
+  match auth_throttle.verify_token_text(connection.socket, token, tokens) {
+    :valid(clerk) => return clerk
+    :invalid => connection.send("ERR login the token is wrong\n")
+    :try_later => connection.send("ERR busy try again later\n")
+  }
+
+  none
+}
+
+fn serve_clerk(edit connection: listener.Connection) {
   loop {
     connection.mark_idle()  // A shutdown doesn't wait for a connection that is between requests.
     line = connection.read_line(max_line_size)

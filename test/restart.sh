@@ -4,6 +4,8 @@
 set -e
 trap 'kill "$pid" 2> /dev/null || true' EXIT
 
+export TOKENS=ana:ana-0123456789abcdef
+
 connect() { exec 3<> "/dev/tcp/127.0.0.1/$PORT"; }
 
 start_server() {
@@ -14,6 +16,7 @@ start_server() {
     sleep 0.1
   done
   connect
+  expect_reply 'LOGIN ana-0123456789abcdef' 'OK hello ana'
 }
 
 # Sends the request $1, and exits with an error unless the whole reply matches the pattern $2.
