@@ -19,7 +19,7 @@ pub fn send(edit state: State, line: Str) -> Text {
 
 fn respond(edit state: State, line: Str) -> Reply {
   match protocol.parse(line) {
-    :query(query) => queries.run(state, query)
+    :query(query) => queries.run(state, query, warning_days: 30)
     :command(command) => commands.run(edit state, command)
     :quit => Reply("bye")
   }
@@ -34,4 +34,14 @@ pub fn state_after(lines: [Str]) -> State {
   var state = State {}
   send_all(edit state, lines)
   state
+}
+
+// Returns the second word of each row that begins with `kind`.
+pub fn column(reply: Str, kind: Str) -> List<Text> {
+  var words = List<Text>()
+  for row in reply.lines() {
+    if row.strip_prefix("{kind} ") is some(rest) { words.push(rest.cut(' ').0) }
+  }
+
+  words
 }

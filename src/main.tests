@@ -96,6 +96,16 @@ test "a line that's too long closes the connection" {
   })
 }
 
+test "the operator chooses how near a deadline has to be" {
+  settings = ["TOKENS=ana:{token("ana")}", "--listen", "127.0.0.1:8090", "--warning-days", "5"]
+  scenarios.run(main, settings: settings, () => {
+    sign_in("ana")
+    expect send("ana", import_bolts) == "OK imported"
+    expect send("ana", "DEADLINES 2027-07-04") == "OK end"
+    expect send("ana", "DEADLINES 2027-07-05").starts_with("NEARING E1")
+  })
+}
+
 test "a shutdown doesn't wait for an idle client" {
   with_server(() => {
     expect send("ana", import_bolts) == "OK imported"

@@ -1,12 +1,18 @@
 // Parses a line into a request. README.md lists the commands.
+import time { Date }
 import ./entries { Entry }
 import ./rejection { Rejection }
-import ./values { EntryId }
+import ./values { EntryId, Part }
 import ./words { Words, expected }
 
 pub type Request = query(Query) | command(Command) | quit
 
-pub type Query = | entry(id: EntryId)
+// A cursor is empty for a list's first page.
+pub type Query =
+  | entry(id: EntryId)
+  | entries(cursor: Text)
+  | stock(part: Part, cursor: Text)
+  | deadlines(day: Date, cursor: Text)
 
 pub type Command = | add_entry(entry: Entry)
 
@@ -23,6 +29,9 @@ pub fn parse(line: [u8]) -> Request {
   request: Request = match words.next().upper_ascii() {
     "IMPORT" => :command(:add_entry(parse_entry(edit words)))
     "ENTRY" => :query(:entry(words.entry()))
+    "ENTRIES" => :query(:entries(words.next()))
+    "STOCK" => :query(:stock(words.part(), words.next()))
+    "DEADLINES" => :query(:deadlines(words.date(), words.next()))
     "QUIT" => :quit
     else => fail Rejection(:unknown, "there is no such command")
   }

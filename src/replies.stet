@@ -1,4 +1,5 @@
 // The text of replies.
+import time { Date }
 import ./entries { Entry }
 import ./values { Amount }
 
@@ -13,4 +14,10 @@ pub fn entry_row(entry: Entry) -> Text {
   "ENTRY {entry.id} {entry.part} date={entry.date} deadline={entry.deadline}"
     + " arrived={amount(entry.arrived)} exported={amount(entry.exported)}"
     + " scrapped={amount(entry.scrapped)} remaining={amount(entry.remaining)}"
+}
+
+pub fn deadline_row(entry: Entry, day: Date) -> Text {
+  days = time.days_between(day, entry.deadline)
+  "{if days < 0 { "OVERDUE" } else { "NEARING" }} {entry.id} {entry.part}"
+    + " deadline={entry.deadline} days={days} remaining={amount(entry.remaining)}"
 }

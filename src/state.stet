@@ -1,11 +1,28 @@
 // The stored tables, and the rules that every change to them has to follow.
+import time { Date }
 import server/saved_state
 import server/store
 import ./entries { Entry }
 import ./rejection { Rejection }
-import ./values { EntryId }
+import ./values { EntryId, Part }
 
-pub type State { pub entries: store.Table<EntryId, Entry> = store.Table() }
+// These have only the entries with something left, so they stay small as the years go by.
+pub data EntryIndexes {
+  open_by_age: store.Index<(Part, Date, EntryId)>,
+  open_by_deadline: store.Index<Date>,
+}
+
+pub EntryIndexes is store.Indexes<EntryId, Entry> {
+  fn add_keys(edit self, id: EntryId, entry: Entry) {
+    if entry.remaining == 0 { return }
+    @open_by_age.add((entry.part, entry.date, id))
+    @open_by_deadline.add(entry.deadline)
+  }
+}
+
+pub type State {
+  pub entries: store.Table<EntryId, Entry, store.InMemory, EntryIndexes> = store.Table(),
+}
 
 pub State is store.Tables
 

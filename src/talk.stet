@@ -8,6 +8,7 @@ import server/listener
 import server/rules
 import server/store
 import ./commands
+import ./listings { WarningDays }
 import ./protocol { Command }
 import ./queries
 import ./rejection { Rejection }
@@ -25,11 +26,13 @@ pub const options: listener.Options = listener.Options {
   memory_per_connection: 4 * max_line_size,
 }
 
-pub fn handle_connection(edit connection: listener.Connection, tokens: config.Tokens) {
-  clerk = sign_in(edit connection, tokens) else return
+pub data Settings { tokens: config.Tokens, warning_days: WarningDays }
+
+pub fn handle_connection(edit connection: listener.Connection, settings: Settings) {
+  clerk = sign_in(edit connection, settings.tokens) else return
   connection.send("OK hello {clerk}\n")
   connection.idle_timeout = clerk_idle_timeout
-  serve_clerk(edit connection)
+  serve_clerk(edit connection, settings.warning_days)
 }
 
 // Returns the clerk's name. A connection gets one try, and is told why if that fails.
@@ -49,13 +52,13 @@ fn sign_in(edit connection: listener.Connection, tokens: config.Tokens) -> Text?
   none
 }
 
-fn serve_clerk(edit connection: listener.Connection) {
+fn serve_clerk(edit connection: listener.Connection, warning_days: WarningDays) {
   loop {
     connection.mark_idle()  // A shutdown doesn't wait for a connection that is between requests.
     line = connection.read_line(max_line_size)
     if line.trim().is_empty() { continue }
 
-    outcome = respond(line) catch e {
+    outcome = respond(line, warning_days) catch e {
       match e {
         Rejection(rejection) => {
           connection.send("ERR {rejection.code.name} {rejection.message}\n")
@@ -75,9 +78,10 @@ fn serve_clerk(edit connection: listener.Connection) {
 }
 
 // Returns none if the client asks to quit.
-fn respond(line: [u8]) -> Reply? {
+fn respond(line: [u8], warning_days: WarningDays) -> Reply? {
   match protocol.parse(line) {
-    :query(query) => store.read_state(database.state(), state => queries.run(state, query))
+    :query(query) =>
+      store.read_state(database.state(), state => queries.run(state, query, warning_days))
     :command(command) => save(command)
     :quit => none
   }

@@ -1,0 +1,38 @@
+// Lists that can be long, and so are sent in pages.
+import time { Date }
+import server/store
+import ./replies
+import ./state { State }
+import ./values { Part }
+
+const page_size = 1_000
+
+// How many days ahead a deadline counts as near.
+pub type WarningDays = Int where 0 <= it <= 36_500
+
+pub fn all_entries(state: State, cursor: Str) -> List<Text> {
+  page = state.entries.all().page(cursor, page_size, (_, entry) => replies.entry_row(entry))
+  rows_of(page, "ENTRIES")
+}
+
+// A part's entries that have something left, oldest first.
+pub fn stock(state: State, part: Part, cursor: Str) -> List<Text> {
+  oldest_first = state.entries.all_by(it => it.open_by_age).under(part)
+  page = oldest_first.page(cursor, page_size, (_, entry) => replies.entry_row(entry))
+  rows_of(page, "STOCK {part}")
+}
+
+// The entries that have something left and are overdue or nearly due on `day`, most urgent first.
+pub fn deadlines(state: State, day: Date, warning_days: WarningDays, cursor: Str) -> List<Text> {
+  // This is none if the window goes past the calendar's end, and then every deadline is in it.
+  first_day_not_near = day.plus_days(warning_days + 1)
+  near = state.entries.all_by(it => it.open_by_deadline).before(first_day_not_near)
+  page = near.page(cursor, page_size, (_, entry) => replies.deadline_row(entry, day))
+  rows_of(page, "DEADLINES {day}")
+}
+
+// If there's another page, the last row has the request that gets it.
+fn rows_of(take page: store.Page<Text>, request: Str) -> List<Text> {
+  if page.next is some(cursor) { page.items.push("MORE {request} {cursor}") }
+  page.items
+}

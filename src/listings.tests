@@ -1,0 +1,53 @@
+import ./desk { column, send, state_after }
+
+test "a part's stock is listed oldest first, and by name within a day" {
+  var state = state_after([
+    "IMPORT A BOLT 1 2026-03-01 2027-01-01",
+    "IMPORT C BOLT 1 2026-01-01 2027-01-01",
+    "IMPORT B BOLT 1 2026-01-01 2027-01-01",
+    "IMPORT D BOLTS 1 2025-01-01 2027-01-01",
+  ])
+  expect column(send(edit state, "STOCK BOLT"), "ENTRY") == ["B", "C", "A"]
+  expect column(send(edit state, "ENTRIES"), "ENTRY") == ["A", "B", "C", "D"]
+  expect send(edit state, "STOCK NUT") == "OK end"
+}
+
+test "the deadline list has overdue entries, and those due within the window" {
+  var state = state_after([
+    "IMPORT DAY-31 BOLT 1 2026-01-01 2026-07-02",
+    "IMPORT DAY-30 BOLT 2 2026-01-01 2026-07-01",
+    "IMPORT TODAY NUT 3 2026-01-01 2026-06-01",
+    "IMPORT LATE NUT 4 2026-01-01 2026-05-31",
+  ])
+  expect send(edit state, "DEADLINES 2026-06-01") == """
+    OVERDUE LATE NUT deadline=2026-05-31 days=-1 remaining=4
+    NEARING TODAY NUT deadline=2026-06-01 days=0 remaining=3
+    NEARING DAY-30 BOLT deadline=2026-07-01 days=30 remaining=2
+    OK end
+    """
+}
+
+test "the window may go past the end of the calendar" {
+  var state = state_after(["IMPORT E1 BOLT 1 2026-01-01 9999-12-31"])
+  expect column(send(edit state, "DEADLINES 9999-12-30"), "NEARING") == ["E1"]
+}
+
+test "a long list comes in pages, which leave nothing out" {
+  ids = List.filled_by(page_size + 2, i => "E{i.zero_pad(4)}")
+  var state = State {}
+  for id in ids {
+    desk.send_all(edit state, ["IMPORT {id} BOLT 1 2026-01-01 2026-06-01"])
+  }
+
+  for (request, kind) in [
+    ("ENTRIES", "ENTRY"),
+    ("STOCK BOLT", "ENTRY"),
+    ("DEADLINES 2026-06-01", "NEARING"),
+  ] {
+    first = send(edit state, request)
+    next_request = first.lines()[page_size].strip_prefix("MORE ") else panic("there's no MORE row")
+    second = send(edit state, next_request)
+    expect column(first, kind) + column(second, kind) == ids
+    expect not second.contains("MORE")
+  }
+}
