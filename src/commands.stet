@@ -9,6 +9,11 @@ import ./state { State }
 pub fn run(edit state: State, command: Command) -> Reply {
   match command {
     :add_entry(entry) => add_entry(edit state, entry)
+    :set_recipe(product, since, recipe) => {
+      is_correction = state.recipes.has((product, since))
+      state.recipes.put((product, since), recipe)
+      Reply(if is_correction { "replaced" } else { "added" })
+    }
   }
 }
 

@@ -1,8 +1,9 @@
 // Parses a line into a request. README.md lists the commands.
 import time { Date }
 import ./entries { Entry }
+import ./recipes { Recipe }
 import ./rejection { Rejection }
-import ./values { EntryId, Part }
+import ./values { EntryId, Part, Product, Quantity }
 import ./words { Words, expected }
 
 pub type Request = query(Query) | command(Command) | quit
@@ -13,8 +14,11 @@ pub type Query =
   | entries(cursor: Text)
   | stock(part: Part, cursor: Text)
   | deadlines(day: Date, cursor: Text)
+  | parts(product: Product, day: Date)
 
-pub type Command = | add_entry(entry: Entry)
+pub type Command =
+  | add_entry(entry: Entry)
+  | set_recipe(product: Product, since: Date, recipe: Recipe)
 
 // Returns the token, or none if the line isn't a LOGIN.
 pub fn parse_login(line: [u8]) -> Text? {
@@ -32,6 +36,8 @@ pub fn parse(line: [u8]) -> Request {
     "ENTRIES" => :query(:entries(words.next()))
     "STOCK" => :query(:stock(words.part(), words.next()))
     "DEADLINES" => :query(:deadlines(words.date(), words.next()))
+    "RECIPE" => :command(:set_recipe(words.product(), words.date(), parse_recipe(edit words)))
+    "PARTS" => :query(:parts(words.product(), words.date()))
     "QUIT" => :quit
     else => fail Rejection(:unknown, "there is no such command")
   }
@@ -42,4 +48,19 @@ pub fn parse(line: [u8]) -> Request {
 
 fn parse_entry(edit words: Words) -> Entry {
   Entry(words.entry(), words.part(), words.positive_quantity(), words.date(), words.date())
+}
+
+fn parse_recipe(edit words: Words) -> Recipe {
+  var parts = Map<Part, Quantity>()
+  while parts.is_empty() or not words.is_empty() {
+    if parts.size == recipes.max_parts {
+      fail Rejection(:limit, "a recipe can have {recipes.max_parts} parts")
+    }
+
+    part = words.part()
+    if parts.has(part) { fail Rejection(:syntax, "{part} is listed twice") }
+    parts[part] = words.positive_quantity()
+  }
+
+  Recipe { parts }
 }

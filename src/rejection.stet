@@ -8,5 +8,7 @@ pub type Code =
   | missing  // Nothing has that name.
   | exists   // Something already has that name.
   | dates    // Two dates are in the wrong order.
+  | recipe   // No recipe is in force.
+  | limit    // Something would be larger than the server allows.
 
 pub fn Rejection.new(code: Code, take message: Text) -> Rejection { Rejection { code, message } }

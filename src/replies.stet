@@ -1,6 +1,7 @@
 // The text of replies.
 import time { Date }
 import ./entries { Entry }
+import ./recipes { Recipe }
 import ./values { Amount }
 
 // The client gets the rows, and then "OK" and the summary.
@@ -20,4 +21,8 @@ pub fn deadline_row(entry: Entry, day: Date) -> Text {
   days = time.days_between(day, entry.deadline)
   "{if days < 0 { "OVERDUE" } else { "NEARING" }} {entry.id} {entry.part}"
     + " deadline={entry.deadline} days={days} remaining={amount(entry.remaining)}"
+}
+
+pub fn recipe_rows(recipe: Recipe) -> List<Text> {
+  recipe.parts.map((part, each) => "PART {part} each={amount(each)}")
 }

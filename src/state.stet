@@ -3,6 +3,7 @@ import time { Date }
 import server/saved_state
 import server/store
 import ./entries { Entry }
+import ./recipes { Recipes }
 import ./rejection { Rejection }
 import ./values { EntryId, Part }
 
@@ -22,6 +23,7 @@ pub EntryIndexes is store.Indexes<EntryId, Entry> {
 
 pub type State {
   pub entries: store.Table<EntryId, Entry, store.InMemory, EntryIndexes> = store.Table(),
+  pub recipes: Recipes = store.Table(),
 }
 
 pub State is store.Tables

@@ -5,6 +5,7 @@ pub const max_name_size = 40
 
 pub type EntryId = distinct Text where is_name(Str(it))
 pub type Part = distinct Text where is_name(Str(it))
+pub type Product = distinct Text where is_name(Str(it))
 
 // Names are kept in upper case, so that one entry can't be recorded under two spellings.
 fn is_name(text: Str) -> Bool {

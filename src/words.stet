@@ -1,7 +1,7 @@
 // Reads the arguments of a request, one word at a time.
 import time { Date }
 import ./rejection { Rejection }
-import ./values { Amount, EntryId, Part, Quantity, max_name_size, max_quantity }
+import ./values { Amount, EntryId, Part, Product, Quantity, max_name_size, max_quantity }
 
 pub type Words { rest: Str }
 
@@ -22,6 +22,10 @@ pub fn Words.entry(edit self) -> EntryId {
 
 pub fn Words.part(edit self) -> Part {
   Part.of(@next().upper_ascii()) else fail expected_name("a part")
+}
+
+pub fn Words.product(edit self) -> Product {
+  Product.of(@next().upper_ascii()) else fail expected_name("a product")
 }
 
 pub fn Words.date(edit self) -> Date {
