@@ -1,5 +1,6 @@
 // The requests that write. Each one edits a copy of the State, which is discarded if the request is
 // refused, so a command doesn't have to undo its earlier edits.
+import ./drafts
 import ./entries { Entry }
 import ./protocol { Command }
 import ./rejection { Rejection }
@@ -14,6 +15,12 @@ pub fn run(edit state: State, command: Command) -> Reply {
       state.recipes.put((product, since), recipe)
       Reply(if is_correction { "replaced" } else { "added" })
     }
+    :open(id, export_date) => drafts.open(edit state, id, export_date)
+    :set_export_date(id, export_date) => drafts.set_export_date(edit state, id, export_date)
+    :set_units(id, batch, units) => drafts.set_units(edit state, id, batch, units)
+    :set_scrap(id, batch, part, quantity) => drafts.set_scrap(edit state, id, batch, part, quantity)
+    :drop_batch(id, batch) => drafts.drop_batch(edit state, id, batch)
+    :cancel(id) => drafts.cancel(edit state, id)
   }
 }
 

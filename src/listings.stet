@@ -31,6 +31,14 @@ pub fn deadlines(state: State, day: Date, warning_days: WarningDays, cursor: Str
   rows_of(page, "DEADLINES {day}")
 }
 
+pub fn all_shipments(state: State, cursor: Str) -> List<Text> {
+  page = state.shipments.all().page(cursor, page_size, (id, shipment) => {
+    "{replies.shipment_row(id, shipment.export_date)} stage=draft"
+  })
+
+  rows_of(page, "SHIPMENTS")
+}
+
 // If there's another page, the last row has the request that gets it.
 fn rows_of(take page: store.Page<Text>, request: Str) -> List<Text> {
   if page.next is some(cursor) { page.items.push("MORE {request} {cursor}") }

@@ -3,7 +3,8 @@ import time { Date }
 import ./entries { Entry }
 import ./recipes { Recipe }
 import ./rejection { Rejection }
-import ./values { EntryId, Part, Product, Quantity }
+import ./shipments { BatchId }
+import ./values { EntryId, Part, Product, Quantity, ShipmentId, Units }
 import ./words { Words, expected }
 
 pub type Request = query(Query) | command(Command) | quit
@@ -15,10 +16,18 @@ pub type Query =
   | stock(part: Part, cursor: Text)
   | deadlines(day: Date, cursor: Text)
   | parts(product: Product, day: Date)
+  | shipments(cursor: Text)
+  | show(id: ShipmentId)
 
 pub type Command =
   | add_entry(entry: Entry)
   | set_recipe(product: Product, since: Date, recipe: Recipe)
+  | open(id: ShipmentId, export_date: Date)
+  | set_export_date(id: ShipmentId, export_date: Date)
+  | set_units(id: ShipmentId, batch: BatchId, units: Units)
+  | set_scrap(id: ShipmentId, batch: BatchId, part: Part, quantity: Quantity)
+  | drop_batch(id: ShipmentId, batch: BatchId)
+  | cancel(id: ShipmentId)
 
 // Returns the token, or none if the line isn't a LOGIN.
 pub fn parse_login(line: [u8]) -> Text? {
@@ -38,6 +47,16 @@ pub fn parse(line: [u8]) -> Request {
     "DEADLINES" => :query(:deadlines(words.date(), words.next()))
     "RECIPE" => :command(:set_recipe(words.product(), words.date(), parse_recipe(edit words)))
     "PARTS" => :query(:parts(words.product(), words.date()))
+    "OPEN" => :command(:open(words.shipment(), words.date()))
+    "DATE" => :command(:set_export_date(words.shipment(), words.date()))
+    "BATCH" => :command(:set_units(words.shipment(), parse_batch(edit words), words.units()))
+    "SCRAP" => :command(
+      :set_scrap(words.shipment(), parse_batch(edit words), words.part(), words.quantity())
+    )
+    "DROP" => :command(:drop_batch(words.shipment(), parse_batch(edit words)))
+    "CANCEL" => :command(:cancel(words.shipment()))
+    "SHOW" => :query(:show(words.shipment()))
+    "SHIPMENTS" => :query(:shipments(words.next()))
     "QUIT" => :quit
     else => fail Rejection(:unknown, "there is no such command")
   }
@@ -63,4 +82,9 @@ fn parse_recipe(edit words: Words) -> Recipe {
   }
 
   Recipe { parts }
+}
+
+fn parse_batch(edit words: Words) -> BatchId {
+  product = words.product()
+  BatchId { product, built: words.date() }
 }

@@ -4,6 +4,7 @@ import ./protocol { Query }
 import ./recipes
 import ./replies { Reply }
 import ./state { State }
+import ./values { ShipmentId }
 
 pub fn run(state: State, query: Query, warning_days: WarningDays) -> Reply {
   match query {
@@ -15,7 +16,17 @@ pub fn run(state: State, query: Query, warning_days: WarningDays) -> Reply {
       (since, recipe) = recipes.in_force(state.recipes, product, day)
       Reply { rows: replies.recipe_rows(recipe), summary: "recipe={since}" }
     }
+    :shipments(cursor) => listing(listings.all_shipments(state, cursor))
+    :show(id) => show(state, id)
   }
 }
 
 fn listing(take rows: List<Text>) -> Reply { Reply { rows, summary: "end" } }
+
+fn show(state: State, id: ShipmentId) -> Reply {
+  shipment = state.shipment(id)
+  var rows: List<Text> = [replies.shipment_row(id, shipment.export_date)]
+  for (batch_id, batch) in state.batches_of(id) { rows.append(replies.draft_rows(batch_id, batch)) }
+
+  Reply { rows, summary: "draft" }
+}

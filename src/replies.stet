@@ -2,7 +2,8 @@
 import time { Date }
 import ./entries { Entry }
 import ./recipes { Recipe }
-import ./values { Amount }
+import ./shipments { Batch, BatchId }
+import ./values { Amount, ShipmentId }
 
 // The client gets the rows, and then "OK" and the summary.
 pub data Reply { rows: List<Text> = [], summary: Text }
@@ -26,3 +27,20 @@ pub fn deadline_row(entry: Entry, day: Date) -> Text {
 pub fn recipe_rows(recipe: Recipe) -> List<Text> {
   recipe.parts.map((part, each) => "PART {part} each={amount(each)}")
 }
+
+pub fn shipment_row(id: ShipmentId, export_date: Date) -> Text {
+  "SHIPMENT {id} export={export_date}"
+}
+
+// A batch as the clerk entered it.
+pub fn draft_rows(id: BatchId, batch: Batch) -> List<Text> {
+  var rows: List<Text> = ["BATCH {batch_name(id)} units={batch.units}"]
+  for part, quantity in batch.scrap {
+    rows.push("SCRAP {batch_name(id)} {part} quantity={amount(quantity)}")
+  }
+
+  rows
+}
+
+// These are the words that a request names the batch by.
+pub fn batch_name(id: BatchId) -> Text { "{id.product} {id.built}" }

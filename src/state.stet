@@ -5,7 +5,8 @@ import server/store
 import ./entries { Entry }
 import ./recipes { Recipes }
 import ./rejection { Rejection }
-import ./values { EntryId, Part }
+import ./shipments { Batch, BatchId, Shipment }
+import ./values { EntryId, Part, ShipmentId }
 
 // These have only the entries with something left, so they stay small as the years go by.
 pub data EntryIndexes {
@@ -24,6 +25,8 @@ pub EntryIndexes is store.Indexes<EntryId, Entry> {
 pub type State {
   pub entries: store.Table<EntryId, Entry, store.InMemory, EntryIndexes> = store.Table(),
   pub recipes: Recipes = store.Table(),
+  pub shipments: store.Table<ShipmentId, Shipment> = store.Table(),
+  pub batches: store.Table<(ShipmentId, BatchId), Batch> = store.Table(),
 }
 
 pub State is store.Tables
@@ -37,4 +40,22 @@ pub State is saved_state.Stored {
 
 pub fn State.entry(self, id: EntryId) -> Entry {
   @entries.get(id) else fail Rejection(:missing, "there is no entry {id}")
+}
+
+pub fn State.shipment(self, id: ShipmentId) -> Shipment {
+  @shipments.get(id) else fail Rejection(:missing, "there is no shipment {id}")
+}
+
+pub fn State.batch(self, id: ShipmentId, batch: BatchId) -> Batch {
+  @batches.get((id, batch))
+    else fail Rejection(:missing, "{id} has no {batch.product} built on {batch.built}")
+}
+
+// They're in the order that they were built, and by product within a day.
+pub fn State.batches_of(self, id: ShipmentId) -> List<(BatchId, Batch)> {
+  @batches.all().under(id).map(row => (row.key().1, row.value()))
+}
+
+pub fn State.remove_batches(edit self, id: ShipmentId) {
+  for key in @batches.all().under(id).keys() { @batches.remove(key) }
 }

@@ -6,6 +6,7 @@ pub const max_name_size = 40
 pub type EntryId = distinct Text where is_name(Str(it))
 pub type Part = distinct Text where is_name(Str(it))
 pub type Product = distinct Text where is_name(Str(it))
+pub type ShipmentId = distinct Text where is_name(Str(it))
 
 // Names are kept in upper case, so that one entry can't be recorded under two spellings.
 fn is_name(text: Str) -> Bool {
@@ -19,3 +20,7 @@ pub type Amount = Decimal(6)
 pub const max_quantity: Amount = 1_000_000_000_000
 
 pub type Quantity = Amount where 0 <= it <= max_quantity
+
+pub const max_units = 1_000_000_000
+
+pub type Units = Int where 1 <= it <= max_units  // a number of finished products

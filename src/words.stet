@@ -1,7 +1,7 @@
 // Reads the arguments of a request, one word at a time.
 import time { Date }
 import ./rejection { Rejection }
-import ./values { Amount, EntryId, Part, Product, Quantity, max_name_size, max_quantity }
+import ./values { Amount, EntryId, Part, Product, Quantity, ShipmentId, Units }
 
 pub type Words { rest: Str }
 
@@ -28,13 +28,22 @@ pub fn Words.product(edit self) -> Product {
   Product.of(@next().upper_ascii()) else fail expected_name("a product")
 }
 
+pub fn Words.shipment(edit self) -> ShipmentId {
+  ShipmentId.of(@next().upper_ascii()) else fail expected_name("a shipment")
+}
+
+pub fn Words.units(edit self) -> Units {
+  parse_units(@next()) else fail expected("a whole number of units, from 1 to {values.max_units}")
+}
+
 pub fn Words.date(edit self) -> Date {
   Date.parse(@next()) else fail expected("a date, such as 2026-03-01")
 }
 
 pub fn Words.quantity(edit self) -> Quantity {
-  parse_quantity(@next())
-    else fail expected("a quantity up to {max_quantity.to_int(:down)}, with at most 6 decimals")
+  parse_quantity(@next()) else fail expected(
+    "a quantity up to {values.max_quantity.to_int(:down)}, with at most 6 decimals"
+  )
 }
 
 pub fn Words.positive_quantity(edit self) -> Quantity {
@@ -42,6 +51,8 @@ pub fn Words.positive_quantity(edit self) -> Quantity {
   if quantity == 0 { fail expected("a quantity above 0") }
   quantity
 }
+
+fn parse_units(word: Str) -> Units? { Units.of(try word.parse_digits(10)) }
 
 // Signs and exponents are refused, since a word such as 2E4 is more likely a misplaced part.
 fn parse_quantity(word: Str) -> Quantity? {
@@ -52,5 +63,5 @@ fn parse_quantity(word: Str) -> Quantity? {
 pub fn expected(what: Str) -> Rejection { Rejection(:syntax, "expected {what}") }
 
 fn expected_name(what: Str) -> Rejection {
-  expected("the name of {what}: up to {max_name_size} letters, digits and - _ . /")
+  expected("the name of {what}: up to {values.max_name_size} letters, digits and - _ . /")
 }
