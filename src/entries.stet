@@ -29,3 +29,17 @@ pub fn Entry.new(id: EntryId, part: Part, arrived: Quantity, date: Date, deadlin
 
   Entry { id, part, date, deadline, arrived, exported: 0, scrapped: 0, remaining: arrived }
 }
+
+pub fn Entry.is_eligible(self, part: Part, built: Date, export_date: Date) -> Bool {
+  @part == part and @date <= built and export_date <= @deadline
+}
+
+pub fn Entry.charge(edit self, exported: Quantity, scrapped: Quantity) {
+  require exported + scrapped <= @remaining
+  claim @exported == old @exported + exported and @scrapped == old @scrapped + scrapped
+  claim @arrived == old @arrived
+
+  @exported += exported
+  @scrapped += scrapped
+  @remaining -= exported + scrapped
+}

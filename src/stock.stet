@@ -1,0 +1,108 @@
+// Draws the parts that a batch needs from the oldest eligible entries.
+import time { Date }
+import server/store
+import ./entries { Entry }
+import ./shipments { BatchId }
+import ./values { EntryId, Part, Quantity, max_quantity }
+
+// How much of one part a batch took: `used` is in its products, and `scrap` was spoiled.
+pub data Need { batch: BatchId, part: Part, used: Quantity, scrap: Quantity }
+  where used + scrap <= max_quantity
+
+// What one entry gives toward a need.
+pub data Draw { entry: EntryId, entry_date: Date, exported: Quantity, scrapped: Quantity }
+
+// How a need is met. Only `Stock.allocate` makes one.
+pub type Allocation {
+  pub readonly need: Need,
+  pub readonly draws: List<Draw>,
+  pub readonly short: Quantity,
+}
+  // **Dates.** No part comes from an entry dated after its product was built.
+  claim every draw in @draws { draw.entry_date <= @need.batch.built }
+
+  // **Nothing is left out.** Whatever the batch took is either drawn or short.
+  claim @draws.sum(draw => draw.exported) + @draws.sum(draw => draw.scrapped) + @short
+    == @need.used + @need.scrap
+
+  // Scrap is never passed off as exported, nor the other way around.
+  claim @draws.sum(draw => draw.exported) <= @need.used
+  claim @draws.sum(draw => draw.scrapped) <= @need.scrap
+
+pub Allocation is store.Row
+
+// A working copy of some entries. Drawing on it doesn't change the stored ones.
+pub type Stock { entries: List<Entry> }
+  claim every i in 0..@entries.size {
+    every j in i..@entries.size { @entries[i].date <= @entries[j].date }
+  }
+
+// Entries with the same date are drawn on in the order given.
+pub fn Stock.new(take entries: List<Entry>) -> Stock {
+  entries.sort_by(entry => entry.date)
+  Stock { entries }
+}
+
+spec fn may_supply(entry: Entry, need: Need, export_date: Date) -> Bool {
+  entry.part == need.part and entry.date <= need.batch.built and export_date <= entry.deadline
+}
+
+spec fn records(draw: Draw, before: Entry, after: Entry) -> Bool {
+  draw.entry == before.id
+    and draw.entry_date == before.date
+    and after.exported == before.exported + draw.exported
+    and after.scrapped == before.scrapped + draw.scrapped
+}
+
+// The parts in the products are drawn first, and then the scrap.
+pub fn Stock.allocate(edit self, need: Need, export_date: Date) -> Allocation {
+  spec before = old @entries
+
+  claim result.need == need and @entries.size == before.size
+
+  // Each draw is what was taken from an eligible entry, and nothing is taken without a draw.
+  claim every draw in result.draws {
+    any i in 0..before.size {
+      may_supply(before[i], need, export_date) and records(draw, before[i], @entries[i])
+    }
+  }
+
+  claim @entries.sum(entry => entry.remaining) + need.used + need.scrap
+    == before.sum(entry => entry.remaining) + result.short
+
+  // **Oldest first.** If an entry is drawn on, every older eligible one has been used up.
+  claim every newer in 0..before.size {
+    every older in 0..before.size {
+      if @entries[newer].remaining < before[newer].remaining
+          and before[older].date < before[newer].date
+          and may_supply(before[older], need, export_date) {
+        @entries[older].remaining == 0
+      }
+    }
+  }
+
+  // **No false shortage.** A need is short only if every eligible entry has been used up.
+  claim if result.short > 0 {
+    every i in 0..before.size {
+      if may_supply(before[i], need, export_date) { @entries[i].remaining == 0 }
+    }
+  }
+
+  var draws = List<Draw>(), to_export = need.used, to_scrap = need.scrap
+  for i in 0..@entries.size {
+    if to_export + to_scrap == 0 { break }
+    edit entry = @entries[i]
+    if entry.remaining == 0 or not entry.is_eligible(need.part, need.batch.built, export_date) {
+      continue
+    }
+
+    exported = min(to_export, entry.remaining)
+    scrapped = min(to_scrap, entry.remaining - exported)
+    entry.charge(exported, scrapped)
+    draws.push(Draw { entry: entry.id, entry_date: entry.date, exported, scrapped })
+    to_export -= exported
+    to_scrap -= scrapped
+  }
+
+  Allocation { need, draws, short: to_export + to_scrap }
+}
