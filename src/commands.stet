@@ -2,6 +2,7 @@
 // refused, so a command doesn't have to undo its earlier edits.
 import ./drafts
 import ./entries { Entry }
+import ./matching
 import ./protocol { Command }
 import ./rejection { Rejection }
 import ./replies { Reply }
@@ -21,6 +22,8 @@ pub fn run(edit state: State, command: Command) -> Reply {
     :set_scrap(id, batch, part, quantity) => drafts.set_scrap(edit state, id, batch, part, quantity)
     :drop_batch(id, batch) => drafts.drop_batch(edit state, id, batch)
     :cancel(id) => drafts.cancel(edit state, id)
+    :match_shipment(id) => matching.match_shipment(edit state, id)
+    :revise(id) => matching.revise(edit state, id)
   }
 }
 

@@ -45,3 +45,5 @@ pub fn column(reply: Str, kind: Str) -> List<Text> {
 
   words
 }
+
+pub fn last_line(reply: Str) -> Text { reply.cut_last('\n').1 else reply }

@@ -15,7 +15,7 @@ pub fn open(edit state: State, id: ShipmentId, export_date: Date) -> Reply {
 }
 
 pub fn set_export_date(edit state: State, id: ShipmentId, export_date: Date) -> Reply {
-  shipment = state.shipment(id)
+  shipment = state.shipment_for(:edit_draft, id)
   for (batch_id, _) in state.batches_of(id) { check_built_in_time(batch_id, export_date) }
 
   state.shipments.put(id, Shipment { ..shipment, export_date })
@@ -23,7 +23,7 @@ pub fn set_export_date(edit state: State, id: ShipmentId, export_date: Date) -> 
 }
 
 pub fn set_units(edit state: State, id: ShipmentId, batch_id: BatchId, units: Units) -> Reply {
-  check_built_in_time(batch_id, state.shipment(id).export_date)
+  check_built_in_time(batch_id, state.shipment_for(:edit_draft, id).export_date)
   _ = recipes.in_force(state.recipes, batch_id.product, batch_id.built)
 
   is_listed = state.batches.update((id, batch_id), batch => { batch.units = units })
@@ -52,7 +52,7 @@ pub fn set_scrap(
   part: Part,
   quantity: Quantity,
 ) -> Reply {
-  _ = state.shipment(id)
+  _ = state.shipment_for(:edit_draft, id)
   var batch = state.batch(id, batch_id)
   (_, recipe) = recipes.in_force(state.recipes, batch_id.product, batch_id.built)
 
@@ -71,14 +71,14 @@ pub fn set_scrap(
 }
 
 pub fn drop_batch(edit state: State, id: ShipmentId, batch_id: BatchId) -> Reply {
-  _ = state.shipment(id)
+  _ = state.shipment_for(:edit_draft, id)
   _ = state.batch(id, batch_id)
   state.batches.remove((id, batch_id))
   Reply("draft")
 }
 
 pub fn cancel(edit state: State, id: ShipmentId) -> Reply {
-  _ = state.shipment(id)
+  _ = state.shipment_for(:cancel, id)
   state.remove_batches(id)
   state.shipments.remove(id)
   Reply("canceled")

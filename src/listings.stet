@@ -33,7 +33,7 @@ pub fn deadlines(state: State, day: Date, warning_days: WarningDays, cursor: Str
 
 pub fn all_shipments(state: State, cursor: Str) -> List<Text> {
   page = state.shipments.all().page(cursor, page_size, (id, shipment) => {
-    "{replies.shipment_row(id, shipment.export_date)} stage=draft"
+    "{replies.shipment_row(id, shipment.export_date)} stage={shipment.stage.name}"
   })
 
   rows_of(page, "SHIPMENTS")

@@ -28,6 +28,8 @@ pub type Command =
   | set_scrap(id: ShipmentId, batch: BatchId, part: Part, quantity: Quantity)
   | drop_batch(id: ShipmentId, batch: BatchId)
   | cancel(id: ShipmentId)
+  | match_shipment(id: ShipmentId)
+  | revise(id: ShipmentId)
 
 // Returns the token, or none if the line isn't a LOGIN.
 pub fn parse_login(line: [u8]) -> Text? {
@@ -55,6 +57,8 @@ pub fn parse(line: [u8]) -> Request {
     )
     "DROP" => :command(:drop_batch(words.shipment(), parse_batch(edit words)))
     "CANCEL" => :command(:cancel(words.shipment()))
+    "MATCH" => :command(:match_shipment(words.shipment()))
+    "REVISE" => :command(:revise(words.shipment()))
     "SHOW" => :query(:show(words.shipment()))
     "SHIPMENTS" => :query(:shipments(words.next()))
     "QUIT" => :quit

@@ -28,5 +28,5 @@ fn show(state: State, id: ShipmentId) -> Reply {
   var rows: List<Text> = [replies.shipment_row(id, shipment.export_date)]
   for (batch_id, batch) in state.batches_of(id) { rows.append(replies.draft_rows(batch_id, batch)) }
 
-  Reply { rows, summary: "draft" }
+  Reply { rows, summary: shipment.stage.name }
 }

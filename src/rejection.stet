@@ -9,6 +9,8 @@ pub type Code =
   | exists   // Something already has that name.
   | dates    // Two dates are in the wrong order.
   | recipe   // No recipe is in force.
+  | stage    // The shipment's stage doesn't allow that.
+  | empty    // The shipment has no batches.
   | limit    // Something would be larger than the server allows.
 
 pub fn Rejection.new(code: Code, take message: Text) -> Rejection { Rejection { code, message } }

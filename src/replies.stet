@@ -4,6 +4,7 @@ import ./entries { Entry }
 import ./recipes { Recipe }
 import ./shipments { Batch, BatchId }
 import ./values { Amount, ShipmentId }
+import ./worksheets { Line, Worksheet }
 
 // The client gets the rows, and then "OK" and the summary.
 pub data Reply { rows: List<Text> = [], summary: Text }
@@ -42,5 +43,31 @@ pub fn draft_rows(id: BatchId, batch: Batch) -> List<Text> {
   rows
 }
 
+pub fn worksheet_rows(worksheet: Worksheet) -> List<Text> {
+  var rows: List<Text> = [shipment_row(worksheet.shipment, worksheet.export_date)]
+  for batch in worksheet.batches {
+    rows.push("BATCH {batch_name(batch.id)} units={batch.units} recipe={batch.recipe_date}")
+    for line in batch.lines { rows.append(line_rows(line)) }
+  }
+
+  rows
+}
+
+fn line_rows(line: Line) -> List<Text> {
+  need = line.allocation.need
+  var rows: List<Text> = ["NEED {need.part} used={amount(need.used)} scrap={amount(need.scrap)}"]
+  for draw in line.allocation.draws {
+    quantities = "exported={amount(draw.exported)} scrapped={amount(draw.scrapped)}"
+    rows.push("DRAW {draw.entry} date={draw.entry_date} {quantities}")
+  }
+
+  short = line.allocation.short
+  if short > 0 {
+    rows.push("SHORT {batch_name(need.batch)} {need.part} {amount(short)}")
+  }
+
+  rows
+}
+
 // These are the words that a request names the batch by.
-pub fn batch_name(id: BatchId) -> Text { "{id.product} {id.built}" }
+fn batch_name(id: BatchId) -> Text { "{id.product} {id.built}" }

@@ -5,7 +5,7 @@ import server/store
 import ./entries { Entry }
 import ./recipes { Recipes }
 import ./rejection { Rejection }
-import ./shipments { Batch, BatchId, Shipment }
+import ./shipments { Action, Batch, BatchId, Shipment }
 import ./values { EntryId, Part, ShipmentId }
 
 // These have only the entries with something left, so they stay small as the years go by.
@@ -42,8 +42,23 @@ pub fn State.entry(self, id: EntryId) -> Entry {
   @entries.get(id) else fail Rejection(:missing, "there is no entry {id}")
 }
 
+// A part's entries that have something left, by date and then by name.
+pub fn State.open_entries(self, part: Part) -> List<Entry> {
+  @entries.all_by(it => it.open_by_age).under(part).values()
+}
+
 pub fn State.shipment(self, id: ShipmentId) -> Shipment {
   @shipments.get(id) else fail Rejection(:missing, "there is no shipment {id}")
+}
+
+// Fails unless the shipment's stage allows the action.
+pub fn State.shipment_for(self, action: Action, id: ShipmentId) -> Shipment {
+  shipment = @shipment(id)
+  if not shipments.allows(shipment.stage, action) {
+    fail Rejection(:stage, "{id} is {shipment.stage.name}: {shipment.stage.advice}")
+  }
+
+  shipment
 }
 
 pub fn State.batch(self, id: ShipmentId, batch: BatchId) -> Batch {

@@ -1,0 +1,68 @@
+// Works out where a shipment's parts come from. Nothing here changes the stored entries.
+import time { Date }
+import ./recipes { Recipe }
+import ./rejection { Rejection }
+import ./shipments { Batch, BatchId }
+import ./state { State }
+import ./stock { Allocation, Need, Stock }
+import ./values { Amount, Part, Quantity, ShipmentId, Units }
+
+// The most needs and draws, taken together, that a shipment can have. It's sealed in one change to
+// the store, which has to hold them all.
+pub const max_size = 100_000
+
+pub data Worksheet { shipment: ShipmentId, export_date: Date, batches: List<MatchedBatch> }
+
+pub data MatchedBatch { id: BatchId, units: Units, recipe_date: Date, lines: List<Line> }
+
+// A batch has a line for each part.
+pub data Line { allocation: Allocation }
+
+pub fn work_out(state: State, id: ShipmentId, size_limit: Int = max_size) -> Worksheet {
+  export_date = state.shipment(id).export_date
+  var stocks = Map<Part, Stock>(), batches = List<MatchedBatch>(), size = 0
+
+  // The earliest builds go first. They have the fewest entries to choose from, so a later build
+  // could otherwise take the only parts that they can use.
+  for (batch_id, batch) in state.batches_of(id) {
+    (recipe_date, recipe) = recipes.in_force(state.recipes, batch_id.product, batch_id.built)
+    var lines = List<Line>()
+    for need in expand(batch_id, batch, recipe) {
+      edit stock = stocks.get_or_insert_by(need.part, () => Stock(state.open_entries(need.part)))
+      allocation = stock.allocate(need, export_date)
+      size += 1 + allocation.draws.size
+      if size > size_limit {
+        fail Rejection(:limit, "{id} has over {size_limit} needs and draws, so split it")
+      }
+
+      lines.push(Line { allocation })
+    }
+
+    batches.push(MatchedBatch { id: batch_id, units: batch.units, recipe_date, lines })
+  }
+
+  if batches.is_empty() { fail Rejection(:empty, "{id} has no batches") }
+  Worksheet { shipment: id, export_date, batches }
+}
+
+// Declared scrap is still drawn if a corrected recipe no longer has its part.
+fn expand(id: BatchId, batch: Batch, recipe: Recipe) -> List<Need> {
+  only_scrapped = batch.scrap.keys().filter(part => not recipe.parts.has(part))
+  (recipe.parts.keys() + only_scrapped).map(part => {
+    need_for(id, batch, part, each: recipe.parts.get(part) else 0)
+  })
+}
+
+fn need_for(id: BatchId, batch: Batch, part: Part, each: Quantity) -> Need {
+  scrap = batch.scrap.get(part) else 0
+  used = i128(each.units) * batch.units
+  if used + scrap.units > values.max_quantity.units {
+    fail Rejection(:limit, "{id.product} built on {id.built} needs too much {part}")
+  }
+
+  Need { batch: id, part, used: Amount.units(Int(used)), scrap }
+}
+
+pub fn Worksheet.count_shortages(self) -> Int {
+  @batches.sum(batch => batch.lines.count(line => line.allocation.short > 0))
+}
