@@ -6,9 +6,10 @@ import ./matching
 import ./protocol { Command }
 import ./rejection { Rejection }
 import ./replies { Reply }
+import ./shipments { Explanation }
 import ./state { State }
 
-pub fn run(edit state: State, command: Command) -> Reply {
+pub fn run(edit state: State, command: Command, clerk: Str) -> Reply {
   match command {
     :add_entry(entry) => add_entry(edit state, entry)
     :set_recipe(product, since, recipe) => {
@@ -23,6 +24,8 @@ pub fn run(edit state: State, command: Command) -> Reply {
     :drop_batch(id, batch) => drafts.drop_batch(edit state, id, batch)
     :cancel(id) => drafts.cancel(edit state, id)
     :match_shipment(id) => matching.match_shipment(edit state, id)
+    :explain(id, batch, part, quantity, cause, note) =>
+      matching.explain(edit state, id, batch, part, Explanation { quantity, cause, note, clerk })
     :revise(id) => matching.revise(edit state, id)
   }
 }

@@ -20,7 +20,7 @@ pub fn send(edit state: State, line: Str) -> Text {
 fn respond(edit state: State, line: Str) -> Reply {
   match protocol.parse(line) {
     :query(query) => queries.run(state, query, warning_days: 30)
-    :command(command) => commands.run(edit state, command)
+    :command(command) => commands.run(edit state, command, "ana")
     :quit => Reply("bye")
   }
 }

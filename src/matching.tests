@@ -100,3 +100,49 @@ test "an empty shipment, or one with too many needs and draws, isn't matched" {
   send_all(edit state, ["DROP S1 LAMP 2026-03-01"])
   expect send(edit state, "MATCH S1") == "ERR empty S1 has no batches"
 }
+
+const explain_bolts = "EXPLAIN S1 LAMP 2026-03-01 BOLT 7 domestic Tornillos Peña, factura 118"
+
+test "a shipment is ready once its shortages are explained" {
+  var state = short_of_bolts()
+  send_all(edit state, ["MATCH S1"])
+  expect send(edit state, "SHOW S1").ends_with("SHORT LAMP 2026-03-01 BOLT 7\nOK resolving")
+  expect send(edit state, explain_bolts) == "OK resolving"
+
+  row = "EXPLAINED LAMP 2026-03-01 BOLT 7 cause=domestic by=ana note=Tornillos Peña, factura 118"
+  expect send(edit state, "SHOW S1").ends_with("{row}\nOK resolving")
+  expect send(edit state, "MATCH S1").contains("{row}\nOK ready")
+}
+
+test "an explanation has to be for a shortage that was found, and for all of it" {
+  var state = short_of_bolts()
+  expect send(edit state, explain_bolts).starts_with("ERR stage S1 is draft")
+  send_all(edit state, ["MATCH S1"])
+  for (rest, code) in [
+    ("BOLT 6 domestic x", "mismatch"),
+    ("BOLT 8 domestic x", "mismatch"),
+    ("NUT 7 domestic x", "missing"),
+    ("BOLT 7 magic x", "syntax"),
+    ("BOLT 7 other", "syntax"),
+    ("BOLT 7 other x\rOK ready", "syntax"),
+    ("BOLT 7 other {"x".repeat(201)}", "syntax"),
+  ] {
+    expect send(edit state, "EXPLAIN S1 LAMP 2026-03-01 {rest}").starts_with("ERR {code} ")
+  }
+}
+
+test "an explanation outlasts a revision that leaves its shortage as it was" {
+  var state = short_of_bolts()
+  send_all(edit state, ["MATCH S1", explain_bolts, "REVISE S1", "BATCH S1 LAMP 2026-04-01 1"])
+  expect column(send(edit state, "SHOW S1"), "EXPLAINED") == []
+  expect last_line(send(edit state, "MATCH S1")).starts_with("OK ready")
+}
+
+test "an explanation lapses for good when its shortage grows or shrinks" {
+  var state = short_of_bolts()
+  send_all(edit state, ["MATCH S1", explain_bolts])
+  for scrap in [each(1, 3), 2] {
+    send_all(edit state, ["REVISE S1", "SCRAP S1 LAMP 2026-03-01 BOLT {scrap}"])
+    expect last_line(send(edit state, "MATCH S1")) == "OK resolving unexplained=1"
+  }
+}

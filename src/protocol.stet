@@ -3,8 +3,8 @@ import time { Date }
 import ./entries { Entry }
 import ./recipes { Recipe }
 import ./rejection { Rejection }
-import ./shipments { BatchId }
-import ./values { EntryId, Part, Product, Quantity, ShipmentId, Units }
+import ./shipments { BatchId, Cause }
+import ./values { EntryId, Note, Part, Product, Quantity, ShipmentId, Units }
 import ./words { Words, expected }
 
 pub type Request = query(Query) | command(Command) | quit
@@ -29,6 +29,14 @@ pub type Command =
   | drop_batch(id: ShipmentId, batch: BatchId)
   | cancel(id: ShipmentId)
   | match_shipment(id: ShipmentId)
+  | explain(
+    id: ShipmentId,
+    batch: BatchId,
+    part: Part,
+    quantity: Quantity,
+    cause: Cause,
+    note: Note,
+  )
   | revise(id: ShipmentId)
 
 // Returns the token, or none if the line isn't a LOGIN.
@@ -58,6 +66,16 @@ pub fn parse(line: [u8]) -> Request {
     "DROP" => :command(:drop_batch(words.shipment(), parse_batch(edit words)))
     "CANCEL" => :command(:cancel(words.shipment()))
     "MATCH" => :command(:match_shipment(words.shipment()))
+    "EXPLAIN" => :command(
+      :explain(
+        words.shipment(),
+        parse_batch(edit words),
+        words.part(),
+        words.positive_quantity(),
+        words.cause(),
+        words.note(),
+      )
+    )
     "REVISE" => :command(:revise(words.shipment()))
     "SHOW" => :query(:show(words.shipment()))
     "SHIPMENTS" => :query(:shipments(words.next()))

@@ -26,7 +26,12 @@ fn listing(take rows: List<Text>) -> Reply { Reply { rows, summary: "end" } }
 fn show(state: State, id: ShipmentId) -> Reply {
   shipment = state.shipment(id)
   var rows: List<Text> = [replies.shipment_row(id, shipment.export_date)]
-  for (batch_id, batch) in state.batches_of(id) { rows.append(replies.draft_rows(batch_id, batch)) }
+  for (batch_id, batch) in state.batches_of(id) {
+    rows.append(replies.draft_rows(batch_id, batch))
+
+    // A draft may have been edited since its shortages were found.
+    if shipment.stage is not :draft { rows.append(replies.shortage_rows(batch_id, batch)) }
+  }
 
   Reply { rows, summary: shipment.stage.name }
 }

@@ -3,14 +3,15 @@
 pub data Rejection { code: Code, message: Text }
 
 pub type Code =
-  | unknown  // There's no such command.
-  | syntax   // An argument is missing, malformed or out of range.
-  | missing  // Nothing has that name.
-  | exists   // Something already has that name.
-  | dates    // Two dates are in the wrong order.
-  | recipe   // No recipe is in force.
-  | stage    // The shipment's stage doesn't allow that.
-  | empty    // The shipment has no batches.
-  | limit    // Something would be larger than the server allows.
+  | unknown   // There's no such command.
+  | syntax    // An argument is missing, malformed or out of range.
+  | missing   // Nothing has that name.
+  | exists    // Something already has that name.
+  | dates     // Two dates are in the wrong order.
+  | recipe    // No recipe is in force.
+  | stage     // The shipment's stage doesn't allow that.
+  | empty     // The shipment has no batches.
+  | mismatch  // The explanation isn't for the quantity that's short.
+  | limit     // Something would be larger than the server allows.
 
 pub fn Rejection.new(code: Code, take message: Text) -> Rejection { Rejection { code, message } }

@@ -2,8 +2,8 @@
 import time { Date }
 import ./entries { Entry }
 import ./recipes { Recipe }
-import ./shipments { Batch, BatchId }
-import ./values { Amount, ShipmentId }
+import ./shipments { Batch, BatchId, Explanation }
+import ./values { Amount, Part, ShipmentId }
 import ./worksheets { Line, Worksheet }
 
 // The client gets the rows, and then "OK" and the summary.
@@ -63,10 +63,21 @@ fn line_rows(line: Line) -> List<Text> {
 
   short = line.allocation.short
   if short > 0 {
-    rows.push("SHORT {batch_name(need.batch)} {need.part} {amount(short)}")
+    rows.push(shortage_row(need.batch, need.part, short, line.explanation))
   }
 
   rows
+}
+
+// A batch's shortages, as of the latest match.
+pub fn shortage_rows(id: BatchId, batch: Batch) -> List<Text> {
+  batch.shortages.map((part, short) => shortage_row(id, part, short, batch.explanations.get(part)))
+}
+
+fn shortage_row(batch: BatchId, part: Part, short: Amount, explanation: Explanation?) -> Text {
+  shortage = "{batch_name(batch)} {part} {amount(short)}"
+  given = explanation else return "SHORT {shortage}"
+  "EXPLAINED {shortage} cause={given.cause.name} by={given.clerk} note={given.note}"
 }
 
 // These are the words that a request names the batch by.

@@ -1,6 +1,6 @@
 // A shipment, and the batches of products in it.
 import time { Date }
-import ./values { Part, Product, Quantity, Units }
+import ./values { Note, Part, Product, Quantity, Units }
 
 pub const max_batches = 500
 
@@ -13,12 +13,13 @@ pub table Stage | advice: Str {
   ready         | "SEAL or REVISE it"
 }
 
-pub type Action = edit_draft | match_parts | revise | cancel
+pub type Action = edit_draft | match_parts | explain | revise | cancel
 
 pub table allows(stage: Stage, action: Action) -> Bool {
-  :draft | :edit_draft                        => true
-  _      | :edit_draft                        => false
-  _      | :match_parts or :revise or :cancel => true
+  _                    | :match_parts or :revise or :cancel => true
+  :draft               | :edit_draft                        => true
+  :resolving or :ready | :explain                           => true
+  _                    | _                                  => false
 }
 
 // A batch is a shipment's units of one product that were built on one day.
@@ -27,5 +28,12 @@ pub BatchId is Ordered
 
 pub data Batch {
   units: Units,
-  scrap: Map<Part, Quantity> = Map(),  // what was spoiled in building the whole batch
+  scrap: Map<Part, Quantity> = Map(),      // what was spoiled in building the whole batch
+  shortages: Map<Part, Quantity> = Map(),  // as of the latest match
+  explanations: Map<Part, Explanation> = Map(),
 }
+
+// Where parts came from, if it wasn't a temporary import.
+pub type Cause = domestic | duty_paid | other
+
+pub data Explanation { quantity: Quantity, cause: Cause, note: Note, clerk: Text }

@@ -32,7 +32,7 @@ pub fn handle_connection(edit connection: listener.Connection, settings: Setting
   clerk = sign_in(edit connection, settings.tokens) else return
   connection.send("OK hello {clerk}\n")
   connection.idle_timeout = clerk_idle_timeout
-  serve_clerk(edit connection, settings.warning_days)
+  serve_clerk(edit connection, clerk, settings.warning_days)
 }
 
 // Returns the clerk's name. A connection gets one try, and is told why if that fails.
@@ -52,13 +52,13 @@ fn sign_in(edit connection: listener.Connection, tokens: config.Tokens) -> Text?
   none
 }
 
-fn serve_clerk(edit connection: listener.Connection, warning_days: WarningDays) {
+fn serve_clerk(edit connection: listener.Connection, clerk: Str, warning_days: WarningDays) {
   loop {
     connection.mark_idle()  // A shutdown doesn't wait for a connection that is between requests.
     line = connection.read_line(max_line_size)
     if line.trim().is_empty() { continue }
 
-    outcome = respond(line, warning_days) catch e {
+    outcome = respond(line, clerk, warning_days) catch e {
       match e {
         Rejection(rejection) => {
           connection.send("ERR {rejection.code.name} {rejection.message}\n")
@@ -78,18 +78,18 @@ fn serve_clerk(edit connection: listener.Connection, warning_days: WarningDays) 
 }
 
 // Returns none if the client asks to quit.
-fn respond(line: [u8], warning_days: WarningDays) -> Reply? {
+fn respond(line: [u8], clerk: Str, warning_days: WarningDays) -> Reply? {
   match protocol.parse(line) {
     :query(query) =>
       store.read_state(database.state(), state => queries.run(state, query, warning_days))
-    :command(command) => save(command)
+    :command(command) => save(command, clerk)
     :quit => none
   }
 }
 
 // Runs a command as one change to the store, which saves nothing if the command fails.
-fn save(command: Command) -> Reply {
-  database.change(rules.no_caller(), (state, _) => commands.run(edit state, command))
+fn save(command: Command, clerk: Str) -> Reply {
+  database.change(rules.no_caller(), (state, _) => commands.run(edit state, command, clerk))
 }
 
 fn report_store_failure(failure: error.Error) -> Text {

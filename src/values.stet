@@ -24,3 +24,12 @@ pub type Quantity = Amount where 0 <= it <= max_quantity
 pub const max_units = 1_000_000_000
 
 pub type Units = Int where 1 <= it <= max_units  // a number of finished products
+
+pub const max_note_size = 200
+
+// A clerk's own words. They can't break a reply's rows, or control the reader's terminal.
+pub type Note = Text where is_note(it)
+
+fn is_note(text: Str) -> Bool {
+  1 <= text.size <= max_note_size and not text.char_list().any(c => c.is_unsafe_to_print())
+}

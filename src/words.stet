@@ -1,7 +1,8 @@
 // Reads the arguments of a request, one word at a time.
 import time { Date }
 import ./rejection { Rejection }
-import ./values { Amount, EntryId, Part, Product, Quantity, ShipmentId, Units }
+import ./shipments { Cause }
+import ./values { Amount, EntryId, Note, Part, Product, Quantity, ShipmentId, Units }
 
 pub type Words { rest: Str }
 
@@ -50,6 +51,17 @@ pub fn Words.positive_quantity(edit self) -> Quantity {
   quantity = @quantity()
   if quantity == 0 { fail expected("a quantity above 0") }
   quantity
+}
+
+pub fn Words.cause(edit self) -> Cause {
+  Cause.from_name(@next().lower_ascii())
+    else fail expected("a cause: {Cause.all.map(cause => cause.name).join(", ")}")
+}
+
+// A note is the rest of the line.
+pub fn Words.note(edit self) -> Note {
+  Note.of(replace(edit @rest, ""))
+    else fail expected("a note of up to {values.max_note_size} bytes, with no control characters")
 }
 
 fn parse_units(word: Str) -> Units? { Units.of(try word.parse_digits(10)) }

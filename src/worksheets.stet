@@ -2,7 +2,7 @@
 import time { Date }
 import ./recipes { Recipe }
 import ./rejection { Rejection }
-import ./shipments { Batch, BatchId }
+import ./shipments { Batch, BatchId, Explanation }
 import ./state { State }
 import ./stock { Allocation, Need, Stock }
 import ./values { Amount, Part, Quantity, ShipmentId, Units }
@@ -16,7 +16,17 @@ pub data Worksheet { shipment: ShipmentId, export_date: Date, batches: List<Matc
 pub data MatchedBatch { id: BatchId, units: Units, recipe_date: Date, lines: List<Line> }
 
 // A batch has a line for each part.
-pub data Line { allocation: Allocation }
+pub data Line { allocation: Allocation, explanation: Explanation? }
+
+// An explanation lapses if its shortage grows or shrinks, since the clerk vouched for one quantity.
+fn Line.new(take allocation: Allocation, offered: Explanation?) -> Line {
+  still_fits = offered?.quantity == some(allocation.short)
+  Line { allocation, explanation: if still_fits { offered } else { none } }
+}
+
+pub fn Line.is_settled(self) -> Bool {
+  @allocation.short == 0 or @explanation?.quantity == some(@allocation.short)
+}
 
 pub fn work_out(state: State, id: ShipmentId, size_limit: Int = max_size) -> Worksheet {
   export_date = state.shipment(id).export_date
@@ -35,7 +45,7 @@ pub fn work_out(state: State, id: ShipmentId, size_limit: Int = max_size) -> Wor
         fail Rejection(:limit, "{id} has over {size_limit} needs and draws, so split it")
       }
 
-      lines.push(Line { allocation })
+      lines.push(Line(allocation, batch.explanations.get(need.part)))
     }
 
     batches.push(MatchedBatch { id: batch_id, units: batch.units, recipe_date, lines })
@@ -63,6 +73,6 @@ fn need_for(id: BatchId, batch: Batch, part: Part, each: Quantity) -> Need {
   Need { batch: id, part, used: Amount.units(Int(used)), scrap }
 }
 
-pub fn Worksheet.count_shortages(self) -> Int {
-  @batches.sum(batch => batch.lines.count(line => line.allocation.short > 0))
+pub fn Worksheet.count_unexplained(self) -> Int {
+  @batches.sum(batch => batch.lines.count(line => not line.is_settled()))
 }
