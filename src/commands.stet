@@ -2,14 +2,22 @@
 // refused, so a command doesn't have to undo its earlier edits.
 import ./drafts
 import ./entries { Entry }
+import ./listings { WarningDays }
 import ./matching
 import ./protocol { Command }
 import ./rejection { Rejection }
 import ./replies { Reply }
+import ./sealing
 import ./shipments { Explanation }
 import ./state { State }
 
-pub fn run(edit state: State, command: Command, clerk: Str) -> Reply {
+pub fn run(
+  edit state: State,
+  command: Command,
+  clerk: Str,
+  now: Moment,
+  warning_days: WarningDays,
+) -> Reply {
   match command {
     :add_entry(entry) => add_entry(edit state, entry)
     :set_recipe(product, since, recipe) => {
@@ -27,6 +35,7 @@ pub fn run(edit state: State, command: Command, clerk: Str) -> Reply {
     :explain(id, batch, part, quantity, cause, note) =>
       matching.explain(edit state, id, batch, part, Explanation { quantity, cause, note, clerk })
     :revise(id) => matching.revise(edit state, id)
+    :seal(id, code) => sealing.seal(edit state, id, code, clerk, now, warning_days)
   }
 }
 

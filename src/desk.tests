@@ -6,6 +6,8 @@ import ./queries
 import ./replies { Reply }
 import ./state { State }
 
+const warning_days = 30
+
 // Returns the reply. Any change has to pass the store's rules.
 pub fn send(edit state: State, line: Str) -> Text {
   var after = copy state, tx = saved_state.fake_tx("", Moment.epoch())
@@ -19,8 +21,8 @@ pub fn send(edit state: State, line: Str) -> Text {
 
 fn respond(edit state: State, line: Str) -> Reply {
   match protocol.parse(line) {
-    :query(query) => queries.run(state, query, warning_days: 30)
-    :command(command) => commands.run(edit state, command, "ana")
+    :query(query) => queries.run(state, query, warning_days)
+    :command(command) => commands.run(edit state, command, "ana", Moment.epoch(), warning_days)
     :quit => Reply("bye")
   }
 }
@@ -47,3 +49,13 @@ pub fn column(reply: Str, kind: Str) -> List<Text> {
 }
 
 pub fn last_line(reply: Str) -> Text { reply.cut_last('\n').1 else reply }
+
+// Matches a shipment that should be ready, and returns the request that would seal it.
+pub fn review(edit state: State, id: Str) -> Text {
+  seal_request(id, send(edit state, "MATCH {id}"))
+}
+
+pub fn seal_request(id: Str, match_reply: Str) -> Text {
+  summary = last_line(match_reply)
+  "SEAL {id} {summary.strip_prefix("OK ready code=") else panic("it isn't ready")}"
+}

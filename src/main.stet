@@ -8,6 +8,7 @@ import tasks
 import server/config
 import server/listener
 import server/saved_state
+import server/saved_state_disk
 import ./listings { WarningDays }
 import ./state { database }
 import ./talk
@@ -26,7 +27,7 @@ fn main() {
   tokens = config.tokens_from_env("TOKENS")
   settings = talk.Settings { tokens, warning_days: options.warning_days }
   folder: Path = options.data?.path() else "data"
-  with saved_state.Store = database.open_in(folder) {
+  with saved_state.Store = saved_state_disk.open_in(database, folder) {
     database.upkeep().run(() => serve(options.listen, settings))
   }
 }

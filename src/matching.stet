@@ -23,7 +23,8 @@ pub fn match_shipment(edit state: State, id: ShipmentId) -> Reply {
     Reply { rows, summary: "resolving unexplained={unexplained}" }
   } else {
     state.shipments.put(id, Shipment { ..shipment, stage: :ready })
-    Reply { rows, summary: "ready" }
+    code = replies.review_code(rows)
+    Reply { rows, summary: "ready code={code}" }
   }
 }
 

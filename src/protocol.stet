@@ -38,6 +38,7 @@ pub type Command =
     note: Note,
   )
   | revise(id: ShipmentId)
+  | seal(id: ShipmentId, code: Text)
 
 // Returns the token, or none if the line isn't a LOGIN.
 pub fn parse_login(line: [u8]) -> Text? {
@@ -77,6 +78,7 @@ pub fn parse(line: [u8]) -> Request {
       )
     )
     "REVISE" => :command(:revise(words.shipment()))
+    "SEAL" => :command(:seal(words.shipment(), words.code()))
     "SHOW" => :query(:show(words.shipment()))
     "SHIPMENTS" => :query(:shipments(words.next()))
     "QUIT" => :quit

@@ -24,6 +24,10 @@ pub fn run(state: State, query: Query, warning_days: WarningDays) -> Reply {
 fn listing(take rows: List<Text>) -> Reply { Reply { rows, summary: "end" } }
 
 fn show(state: State, id: ShipmentId) -> Reply {
+  if state.declarations.get(id) is some(declaration) {
+    return Reply { rows: replies.declaration_rows(declaration), summary: "sealed" }
+  }
+
   shipment = state.shipment(id)
   var rows: List<Text> = [replies.shipment_row(id, shipment.export_date)]
   for (batch_id, batch) in state.batches_of(id) {

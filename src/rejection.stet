@@ -12,6 +12,8 @@ pub type Code =
   | stage     // The shipment's stage doesn't allow that.
   | empty     // The shipment has no batches.
   | mismatch  // The explanation isn't for the quantity that's short.
+  | shortage  // A shortage has no explanation.
+  | changed   // The figures aren't those that the clerk reviewed.
   | limit     // Something would be larger than the server allows.
 
 pub fn Rejection.new(code: Code, take message: Text) -> Rejection { Rejection { code, message } }

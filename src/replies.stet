@@ -1,5 +1,8 @@
 // The text of replies.
+import codec
+import sha256
 import time { Date }
+import ./declarations { Declaration }
 import ./entries { Entry }
 import ./recipes { Recipe }
 import ./shipments { Batch, BatchId, Explanation }
@@ -15,8 +18,8 @@ pub fn amount(value: Amount) -> Text { value.text().without_trailing_zeros() }
 
 pub fn entry_row(entry: Entry) -> Text {
   "ENTRY {entry.id} {entry.part} date={entry.date} deadline={entry.deadline}"
-    + " arrived={amount(entry.arrived)} exported={amount(entry.exported)}"
-    + " scrapped={amount(entry.scrapped)} remaining={amount(entry.remaining)}"
+    + " arrived={amount(entry.arrived)} {quantities(entry.exported, entry.scrapped)}"
+    + " remaining={amount(entry.remaining)}"
 }
 
 pub fn deadline_row(entry: Entry, day: Date) -> Text {
@@ -53,12 +56,29 @@ pub fn worksheet_rows(worksheet: Worksheet) -> List<Text> {
   rows
 }
 
+// A short digest of a worksheet's rows. A clerk quotes it to say which figures they mean to seal.
+pub fn review_code(rows: [Text]) -> Text { codec.hex(sha256.sha256(rows.join("\n"))[..8]) }
+
+pub fn declaration_rows(declaration: Declaration) -> List<Text> {
+  signature = "sealed={declaration.sealed_at} by={declaration.sealed_by}"
+  var rows: List<Text> = ["DECLARATION {declaration.worksheet.shipment} {signature}"]
+  rows.append(worksheet_rows(declaration.worksheet))
+  for entry, total in declaration.totals() {
+    rows.push("TOTAL {entry} {total.part} {quantities(total.exported, total.scrapped)}")
+  }
+
+  rows
+}
+
+fn quantities(exported: Amount, scrapped: Amount) -> Text {
+  "exported={amount(exported)} scrapped={amount(scrapped)}"
+}
+
 fn line_rows(line: Line) -> List<Text> {
   need = line.allocation.need
   var rows: List<Text> = ["NEED {need.part} used={amount(need.used)} scrap={amount(need.scrap)}"]
   for draw in line.allocation.draws {
-    quantities = "exported={amount(draw.exported)} scrapped={amount(draw.scrapped)}"
-    rows.push("DRAW {draw.entry} date={draw.entry_date} {quantities}")
+    rows.push("DRAW {draw.entry} date={draw.entry_date} {quantities(draw.exported, draw.scrapped)}")
   }
 
   short = line.allocation.short

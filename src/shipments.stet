@@ -11,14 +11,17 @@ pub table Stage | advice: Str {
   draft         | "MATCH it when its batches are listed"
   resolving     | "resolve its shortages and MATCH it again, or REVISE it"
   ready         | "SEAL or REVISE it"
+  sealed        | "it can't be changed, but SHOW gives its declaration"
 }
 
-pub type Action = edit_draft | match_parts | explain | revise | cancel
+pub type Action = edit_draft | match_parts | explain | revise | cancel | seal
 
 pub table allows(stage: Stage, action: Action) -> Bool {
+  :sealed              | _                                  => false
   _                    | :match_parts or :revise or :cancel => true
   :draft               | :edit_draft                        => true
   :resolving or :ready | :explain                           => true
+  :ready               | :seal                              => true
   _                    | _                                  => false
 }
 

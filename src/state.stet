@@ -2,6 +2,7 @@
 import time { Date }
 import server/saved_state
 import server/store
+import ./declarations { Declaration }
 import ./entries { Entry }
 import ./recipes { Recipes }
 import ./rejection { Rejection }
@@ -27,6 +28,9 @@ pub type State {
   pub recipes: Recipes = store.Table(),
   pub shipments: store.Table<ShipmentId, Shipment> = store.Table(),
   pub batches: store.Table<(ShipmentId, BatchId), Batch> = store.Table(),
+
+  // These are large, are kept for good and are seldom read.
+  pub declarations: store.Table<ShipmentId, Declaration, store.OnDisk> = store.Table(),
 }
 
 pub State is store.Tables

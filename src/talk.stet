@@ -82,14 +82,16 @@ fn respond(line: [u8], clerk: Str, warning_days: WarningDays) -> Reply? {
   match protocol.parse(line) {
     :query(query) =>
       store.read_state(database.state(), state => queries.run(state, query, warning_days))
-    :command(command) => save(command, clerk)
+    :command(command) => save(command, clerk, warning_days)
     :quit => none
   }
 }
 
 // Runs a command as one change to the store, which saves nothing if the command fails.
-fn save(command: Command, clerk: Str) -> Reply {
-  database.change(rules.no_caller(), (state, _) => commands.run(edit state, command, clerk))
+fn save(command: Command, clerk: Str, warning_days: WarningDays) -> Reply {
+  database.change(rules.no_caller(), (state, tx) => {
+    commands.run(edit state, command, clerk, tx.now, warning_days)
+  })
 }
 
 fn report_store_failure(failure: error.Error) -> Text {

@@ -58,6 +58,11 @@ pub fn Words.cause(edit self) -> Cause {
     else fail expected("a cause: {Cause.all.map(cause => cause.name).join(", ")}")
 }
 
+pub fn Words.code(edit self) -> Text {
+  if @is_empty() { fail expected("the code that MATCH gave") }
+  @next().lower_ascii()
+}
+
 // A note is the rest of the line.
 pub fn Words.note(edit self) -> Note {
   Note.of(replace(edit @rest, ""))

@@ -1,0 +1,105 @@
+import ./desk { column, last_line, review, send, send_all, state_after }
+
+// S1 needs 42 bolts and S2 needs 20, out of 50.
+fn two_shipments() -> State {
+  state_after([
+    "IMPORT E1 BOLT 30 2026-01-10 2026-06-10",
+    "IMPORT E2 BOLT 20 2026-02-10 2026-06-20",
+    "RECIPE LAMP 2026-01-01 BOLT 4",
+    "OPEN S1 2026-06-01",
+    "BATCH S1 LAMP 2026-03-01 10",
+    "SCRAP S1 LAMP 2026-03-01 BOLT 2",
+    "OPEN S2 2026-06-01",
+    "BATCH S2 LAMP 2026-03-01 5",
+  ])
+}
+
+test "sealing charges the entries, and lists the near deadlines of those with something left" {
+  var state = two_shipments()
+  seal_s1 = review(edit state, "S1")
+  expect send(edit state, seal_s1) == """
+    DECLARATION S1 sealed=1970-01-01T00:00:00.000Z by=ana
+    SHIPMENT S1 export=2026-06-01
+    BATCH LAMP 2026-03-01 units=10 recipe=2026-01-01
+    NEED BOLT used=40 scrap=2
+    DRAW E1 date=2026-01-10 exported=30 scrapped=0
+    DRAW E2 date=2026-02-10 exported=10 scrapped=2
+    TOTAL E1 BOLT exported=30 scrapped=0
+    TOTAL E2 BOLT exported=10 scrapped=2
+    NEARING E2 BOLT deadline=2026-06-20 days=19 remaining=8
+    OK sealed
+    """
+  expect send(edit state, "ENTRY E2").contains("arrived=20 exported=10 scrapped=2 remaining=8")
+  expect column(send(edit state, "STOCK BOLT"), "ENTRY") == ["E2"]
+}
+
+test "a shipment that loses its parts to another can't be sealed until that's explained" {
+  var state = two_shipments()
+  seal_s1 = review(edit state, "S1")
+  seal_s2 = review(edit state, "S2")
+  send_all(edit state, [seal_s1])
+  expect send(edit state, seal_s2).starts_with("ERR shortage")
+
+  expect last_line(send(edit state, "MATCH S2")) == "OK resolving unexplained=1"
+  expect send(edit state, seal_s2).starts_with("ERR stage S2 is resolving")
+
+  send_all(edit state, ["EXPLAIN S2 LAMP 2026-03-01 BOLT 12 duty_paid entry 26-77"])
+  seal_explained = review(edit state, "S2")
+  expect send(edit state, seal_explained).ends_with("""
+    EXPLAINED LAMP 2026-03-01 BOLT 12 cause=duty_paid by=ana note=entry 26-77
+    TOTAL E2 BOLT exported=8 scrapped=0
+    OK sealed
+    """)
+}
+
+test "a seal is refused if any figure has changed since the clerk's review" {
+  var state = two_shipments()
+  seal_s1 = review(edit state, "S1")
+  match each(0..4) {
+    0 => send_all(edit state, ["IMPORT E0 BOLT 1 2026-01-01 2027-01-01"])
+    1 => send_all(edit state, ["RECIPE LAMP 2026-02-01 BOLT 3"])
+    2 => send_all(edit state, ["REVISE S1", "BATCH S1 LAMP 2026-03-01 9", "MATCH S1"])
+    else => send_all(edit state, ["REVISE S1", "DATE S1 2026-06-02", "MATCH S1"])
+  }
+
+  expect send(edit state, seal_s1).starts_with("ERR changed")
+  expect send(edit state, "ENTRY E1").contains("remaining=30")
+}
+
+test "a change that doesn't touch the figures doesn't hold up a seal" {
+  var state = two_shipments()
+  seal_s1 = review(edit state, "S1")
+  send_all(edit state, ["IMPORT E3 BOLT 1 2026-02-11 2027-01-01", "CANCEL S2", seal_s1])
+}
+
+test "a draft can't be sealed" {
+  var state = two_shipments()
+  seal_s1 = review(edit state, "S1")
+  send_all(edit state, ["REVISE S1"])
+  expect send(edit state, seal_s1).starts_with("ERR stage S1 is draft")
+}
+
+test "a sealed shipment never changes" {
+  var state = two_shipments()
+  seal_s1 = review(edit state, "S1")
+  send_all(edit state, [seal_s1])
+  declaration = send(edit state, "SHOW S1")
+  expect column(declaration, "TOTAL") == ["E1", "E2"] and last_line(declaration) == "OK sealed"
+
+  send_all(edit state, ["RECIPE LAMP 2026-01-01 NUT 9", "IMPORT E0 BOLT 9 2026-01-01 2027-01-01"])
+  for line in [
+    "DATE S1 2026-06-02",
+    "BATCH S1 LAMP 2026-03-01 1",
+    "SCRAP S1 LAMP 2026-03-01 BOLT 0",
+    "DROP S1 LAMP 2026-03-01",
+    "MATCH S1",
+    "EXPLAIN S1 LAMP 2026-03-01 BOLT 1 other x",
+    "REVISE S1",
+    "CANCEL S1",
+    seal_s1,
+  ] {
+    expect send(edit state, line).starts_with("ERR stage S1 is sealed")
+  }
+
+  expect send(edit state, "SHOW S1") == declaration
+}
