@@ -2,6 +2,7 @@
 import time { Date }
 import server/saved_state
 import server/store
+import ./audit
 import ./declarations { Declaration }
 import ./entries { Entry }
 import ./recipes { Recipes }
@@ -39,7 +40,15 @@ pub const database = saved_state.Database<State>.new()
 
 pub State is saved_state.Stored {
   // This runs after every change, and nothing is saved if a rule is broken.
-  fn rules(_before: State, _after: State, edit _tx: saved_state.Tx) {}
+  fn rules(before: State, after: State, edit tx: saved_state.Tx) {
+    tx.guard_rule(
+      "a sealed shipment never changes",
+      audit.sealed_shipments_are_fixed(before, after),
+    )
+    tx.guard_rule("what arrived never changes", audit.arrivals_are_fixed(before, after))
+    tx.guard_rule("entries are charged just what is declared", audit.charges_match(before, after))
+    tx.guard_rule("draws are on eligible entries", audit.draws_are_eligible(before, after))
+  }
 }
 
 pub fn State.entry(self, id: EntryId) -> Entry {

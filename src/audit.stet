@@ -1,0 +1,75 @@
+// Checks a change against the stored rows. It works from the draws themselves, and shares no
+// arithmetic with the code that matches and seals.
+import ./declarations { Declaration }
+import ./state { State }
+import ./values { Amount, EntryId }
+
+data Charge { exported: Amount = 0, scrapped: Amount = 0 }
+
+// Entries are charged just what the new declarations draw.
+pub fn charges_match(before: State, after: State) -> Bool {
+  var drawn = Map<EntryId, Charge>()
+  for declaration in new_declarations(before, after) {
+    for batch in declaration.worksheet.batches {
+      for draw in batch.lines.flat_map(line => line.allocation.draws) {
+        edit charge = drawn.get_or_insert(draw.entry, Charge {})
+        charge.exported += draw.exported
+        charge.scrapped += draw.scrapped
+      }
+    }
+  }
+
+  drawn.all((id, charge) => charge_between(before, after, id) == charge)
+    and after.entries.all_changes(before.entries, (id, _, _) => {
+      drawn.has(id) or charge_between(before, after, id) == Charge {}
+    })
+}
+
+// An entry that doesn't exist has been charged nothing.
+fn charge_between(before: State, after: State, id: EntryId) -> Charge {
+  was = before.entries.get(id)
+  now = after.entries.get(id)
+  Charge {
+    exported: (now?.exported else 0) - (was?.exported else 0),
+    scrapped: (now?.scrapped else 0) - (was?.scrapped else 0),
+  }
+}
+
+// Every new draw is on a stored entry for that part, which was in time for the build and the
+// export.
+pub fn draws_are_eligible(before: State, after: State) -> Bool {
+  new_declarations(before, after).all(declaration => {
+    export_date = declaration.worksheet.export_date
+    declaration.worksheet.batches.all(batch => batch.lines.all(line => {
+      line.allocation.draws.all(draw => {
+        after.entries.get(draw.entry) is some(entry)
+          and entry.part == line.allocation.need.part
+          and entry.date <= batch.id.built
+          and entry.deadline >= export_date
+      })
+    }))
+  })
+}
+
+pub fn arrivals_are_fixed(before: State, after: State) -> Bool {
+  after.entries.all_changes(before.entries, (_, old_entry, new_entry) => {
+    (some(was), some(now)) = (old_entry, new_entry) else return true
+    (was.part, was.arrived, was.date, was.deadline)
+      == (now.part, now.arrived, now.date, now.deadline)
+  })
+}
+
+pub fn sealed_shipments_are_fixed(before: State, after: State) -> Bool {
+  after.declarations.all_old_rows(before.declarations, _ => false)
+    and after.shipments.all_old_rows(before.shipments, shipment => shipment.stage is not :sealed)
+}
+
+fn new_declarations(before: State, after: State) -> List<Declaration> {
+  var added = List<Declaration>()
+  _ = after.declarations.all_changes(before.declarations, (_, was, now) => {
+    if was is none and now is some(declaration) { added.push(declaration) }
+    true
+  })
+
+  added
+}

@@ -1,0 +1,89 @@
+// These tests break each of the store's rules on purpose, which the commands never do.
+import time { Date }
+import server/saved_state
+import ./desk { review, send_all, state_after }
+import ./entries { Entry }
+import ./shipments { Shipment }
+import ./values { Part, Quantity }
+
+// Returns the State before and after a seal that exports 40 bolts from E1 and scraps 2.
+fn around_a_seal() -> (State, State) {
+  var before = state_after([
+    "IMPORT E1 BOLT 100 2026-01-10 2026-12-10",
+    "IMPORT E2 BOLT 100 2026-02-10 2026-12-10",
+    "RECIPE LAMP 2026-01-01 BOLT 4",
+    "OPEN S1 2026-06-01",
+    "BATCH S1 LAMP 2026-03-01 10",
+    "SCRAP S1 LAMP 2026-03-01 BOLT 2",
+  ])
+  seal = review(edit before, "S1")
+  var after = copy before
+  send_all(edit after, [seal])
+  (before, after)
+}
+
+fn broken_rule(before: State, after: State) -> Text {
+  var tx = saved_state.fake_tx("", Moment.epoch())
+  saved_state.run_rules(before, after, edit tx)
+  if tx.broken_rule is some(rule) { rule.text() } else { "none" }
+}
+
+fn day(month: Int) -> Date { Date.of(2026, month, 10) else panic("that's a month") }
+
+fn first_entry(
+  part: Part = "BOLT",
+  arrived: Quantity = 100,
+  month: Int = 1,
+  due: Int = 12,
+) -> Entry {
+  Entry("E1", part, arrived, day(month), day(due)) catch _ { panic("the dates are in order") }
+}
+
+test "entries can't be charged more, less or otherwise than was declared" {
+  (before, sealed) = around_a_seal()
+  var after = copy sealed
+  match each(0..4) {
+    0 => after.entries.put("E1", first_entry())
+    1 => _ = after.entries.update("E1", entry => entry.charge(0, 1))
+    2 => _ = after.entries.update("E2", entry => entry.charge(1, 0))
+    else => after.declarations.remove("S1")
+  }
+
+  expect broken_rule(before, after) == "entries are charged just what is declared"
+}
+
+test "an entry that was drawn on can't be removed" {
+  (_, before) = around_a_seal()
+  var after = copy before
+  after.entries.remove("E1")
+  expect broken_rule(before, after) == "entries are charged just what is declared"
+}
+
+test "a declaration can't draw on a stored entry that wasn't eligible" {
+  (ready, sealed) = around_a_seal()
+  var before = copy ready, after = copy sealed
+  var entry = each(first_entry(part: "NUT"), first_entry(month: 3), first_entry(due: 5))
+  before.entries.put("E1", entry)
+  entry.charge(40, 2)
+  after.entries.put("E1", entry)
+  expect broken_rule(before, after) == "draws are on eligible entries"
+}
+
+test "what arrived can't be rewritten" {
+  (before, _) = around_a_seal()
+  var after = copy before
+  after.entries.put("E1", each(first_entry(arrived: 101), first_entry(month: 2)))
+  expect broken_rule(before, after) == "what arrived never changes"
+}
+
+test "a sealed shipment can't be reopened, or lose its declaration" {
+  (_, before) = around_a_seal()
+  var after = copy before
+  if each(true, false) {
+    after.shipments.put("S1", Shipment { export_date: day(6) })
+  } else {
+    after.declarations.remove("S1")
+  }
+
+  expect broken_rule(before, after) == "a sealed shipment never changes"
+}
