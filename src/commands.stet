@@ -10,6 +10,7 @@ import ./replies { Reply }
 import ./sealing
 import ./shipments { Explanation }
 import ./state { State }
+import ./values { EntryId }
 
 pub fn run(
   edit state: State,
@@ -20,6 +21,7 @@ pub fn run(
 ) -> Reply {
   match command {
     :add_entry(entry) => add_entry(edit state, entry)
+    :void_entry(id) => void_entry(edit state, id)
     :set_recipe(product, since, recipe) => {
       is_correction = state.recipes.has((product, since))
       state.recipes.put((product, since), recipe)
@@ -43,4 +45,11 @@ fn add_entry(edit state: State, entry: Entry) -> Reply {
   if state.entries.has(entry.id) { fail Rejection(:exists, "entry {entry.id} already exists") }
   state.entries.insert(entry.id, entry)
   Reply("imported")
+}
+
+fn void_entry(edit state: State, id: EntryId) -> Reply {
+  entry = state.entry(id)
+  if entry.remaining != entry.arrived { fail Rejection(:drawn, "a declaration draws on {id}") }
+  state.entries.remove(id)
+  Reply("voided")
 }

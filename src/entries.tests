@@ -18,3 +18,11 @@ test "a deadline can be on the entry's date, but not before it" {
   var state = state_after(["IMPORT E1 BOLT 5 2026-01-10 2026-01-10"])
   expect send(edit state, "IMPORT E2 BOLT 5 2026-01-10 2026-01-09").starts_with("ERR dates")
 }
+
+test "a mistyped entry can be voided and recorded again" {
+  var state = state_after(["IMPORT E1 BOLT 500 2026-01-10 2027-07-10"])
+  expect send(edit state, "VOID E1") == "OK voided"
+  expect send(edit state, "STOCK BOLT") == "OK end"
+  expect send(edit state, "VOID E1").starts_with("ERR missing")
+  expect send(edit state, "IMPORT E1 BOLT 50 2026-01-10 2027-07-10") == "OK imported"
+}

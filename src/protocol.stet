@@ -21,6 +21,7 @@ pub type Query =
 
 pub type Command =
   | add_entry(entry: Entry)
+  | void_entry(id: EntryId)
   | set_recipe(product: Product, since: Date, recipe: Recipe)
   | open(id: ShipmentId, export_date: Date)
   | set_export_date(id: ShipmentId, export_date: Date)
@@ -52,6 +53,7 @@ pub fn parse(line: [u8]) -> Request {
   var words = Words(line.utf8() else fail Rejection(:unknown, "a request has to be UTF-8"))
   request: Request = match words.next().upper_ascii() {
     "IMPORT" => :command(:add_entry(parse_entry(edit words)))
+    "VOID" => :command(:void_entry(words.entry()))
     "ENTRY" => :query(:entry(words.entry()))
     "ENTRIES" => :query(:entries(words.next()))
     "STOCK" => :query(:stock(words.part(), words.next()))

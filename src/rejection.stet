@@ -7,6 +7,7 @@ pub type Code =
   | syntax    // An argument is missing, malformed or out of range.
   | missing   // Nothing has that name.
   | exists    // Something already has that name.
+  | drawn     // A sealed declaration draws on the entry.
   | dates     // Two dates are in the wrong order.
   | recipe    // No recipe is in force.
   | stage     // The shipment's stage doesn't allow that.

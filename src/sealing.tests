@@ -103,3 +103,14 @@ test "a sealed shipment never changes" {
 
   expect send(edit state, "SHOW S1") == declaration
 }
+
+test "an entry can be voided after a match, but not after a seal" {
+  var state = two_shipments()
+  seal_s1 = review(edit state, "S1")
+  send_all(edit state, ["VOID E2"])
+  expect send(edit state, seal_s1).starts_with("ERR shortage")
+
+  seal_s2 = review(edit state, "S2")
+  send_all(edit state, [seal_s2])
+  expect send(edit state, "VOID E1") == "ERR drawn a declaration draws on E1"
+}
