@@ -1,6 +1,7 @@
 // These tests run the real main on a simulated network, disk and clock.
 import tasks
 import server/scenarios { checkpoint, power_loss, send_sigterm, set_disk_fault, start, write_bytes }
+import ./desk { last_line, seal_request }
 
 with scenarios
 
@@ -114,5 +115,104 @@ test "a shutdown doesn't wait for an idle client" {
     expect since.exit_codes() == [0]
     elapsed_ms = checkpoint().at - since.at
     expect elapsed_ms < 1000
+  })
+}
+
+// ## Sealing
+
+// Returns the request that would seal a new shipment, which needs 60 of E1's 100 bolts.
+fn prepare_shipment(clerk: Str, id: Str) -> Text {
+  expect send(clerk, "OPEN {id} 2026-06-01\nBATCH {id} LAMP 2026-03-01 15") == "OK draft\nOK draft"
+  seal_request(id, send(clerk, "MATCH {id}"))
+}
+
+fn with_stocked_server(scenario: fn()) {
+  with_server(() => {
+    expect send("ana", "{import_bolts}\nRECIPE LAMP 2026-01-01 BOLT 4") == "OK imported\nOK added"
+    scenario()
+  })
+}
+
+fn is_charged_once() -> Bool {
+  send("ana", "ENTRY E1").contains("exported=60 scrapped=0 remaining=40")
+}
+
+test "when two clerks seal shipments that need the same parts, only one succeeds" {
+  with_stocked_server(() => {
+    seals = [("ana", prepare_shipment("ana", "S1")), ("luis", prepare_shipment("luis", "S2"))]
+    replies = simulate(only: [], () => tasks.map(seals, ((clerk, seal)) => send(clerk, seal)))
+    expect replies.count(reply => last_line(reply) == "OK sealed") == 1
+    expect replies.count(reply => reply.starts_with("ERR shortage")) == 1
+    expect is_charged_once()
+  })
+}
+
+test "when two clerks seal the same shipment, it's charged once and signed by the one who did" {
+  with_stocked_server(() => {
+    seal = prepare_shipment("ana", "S1")
+    replies = simulate(only: [], () => tasks.map(["ana", "luis"], clerk => send(clerk, seal)))
+    (winner, refusal) = if last_line(replies[0]) == "OK sealed" {
+      ("ana", replies[1])
+    } else {
+      ("luis", replies[0])
+    }
+
+    expect refusal.starts_with("ERR stage S1 is sealed")
+    expect send("ana", "SHOW S1").contains(" by={winner}\n")
+    expect is_charged_once()
+  })
+}
+
+test "when a seal races a void, the entry is either drawn on or gone" {
+  with_stocked_server(() => {
+    seal = prepare_shipment("ana", "S1")
+    (sealed, voided) = simulate(only: [], () => {
+      tasks.all(() => send("ana", seal), () => send("luis", "VOID E1"))
+    })
+
+    if voided == "OK voided" {
+      expect sealed.starts_with("ERR shortage")
+    } else {
+      expect voided.starts_with("ERR drawn") and last_line(sealed) == "OK sealed"
+    }
+  })
+}
+
+test "a shortage and its explanation survive a power failure, and so does the declaration" {
+  with_stocked_server(() => {
+    _ = send("ana", "OPEN S1 2026-06-01\nBATCH S1 LAMP 2026-03-01 26\nMATCH S1")
+    expect send("luis", "EXPLAIN S1 LAMP 2026-03-01 BOLT 4 domestic Peña") == "OK resolving"
+    power_loss()
+    start([])
+    reconnect("ana")
+    declaration = send("ana", seal_request("S1", send("ana", "MATCH S1")))
+    expect declaration.contains("BOLT 4 cause=domestic by=luis note=Peña")
+
+    power_loss()
+    start([])
+    reconnect("ana")
+    expect send("ana", "SHOW S1") == declaration
+  })
+}
+
+// This runs many times, each with a different fault inside `simulate`: a crash, a power loss, a
+// full disk or a failed sync, at each write and sync in turn.
+test "whatever fails, a seal happens whole or not at all, and a confirmed one is kept" {
+  with_stocked_server(() => {
+    seal = prepare_shipment("ana", "S1")
+    reply = simulate(() => send("ana", seal))
+
+    reconnect("ana")
+    shown = send("ana", "SHOW S1")
+    if last_line(shown) == "OK sealed" {
+      expect not reply.starts_with("ERR down")
+      expect shown.contains("TOTAL E1 BOLT exported=60 scrapped=0")
+    } else {
+      expect last_line(shown) == "OK ready" and last_line(reply) != "OK sealed"
+      expect send("ana", "ENTRY E1").contains("remaining=100")
+      expect last_line(send("ana", seal)) == "OK sealed"
+    }
+
+    expect is_charged_once()
   })
 }
