@@ -33,11 +33,17 @@ expect_reply() {
 
 start_server
 expect_reply 'IMPORT E1 BOLT 100 2026-01-10 2027-07-10' 'OK imported'
+expect_reply 'RECIPE LAMP 2026-01-01 BOLT 4' 'OK added'
+expect_reply 'OPEN S1 2026-06-01' 'OK draft'
+expect_reply 'BATCH S1 LAMP 2026-03-01 10' 'OK draft'
+expect_reply 'MATCH S1' '*OK ready code=*'
+expect_reply "SEAL S1 ${reply##*=}" '*OK sealed'
 
 kill -9 "$pid"
 wait "$pid" 2> /dev/null || true
 start_server
-expect_reply 'ENTRY E1' '*arrived=100 exported=0 scrapped=0 remaining=100?OK end'
+expect_reply 'ENTRY E1' '*arrived=100 exported=40 scrapped=0 remaining=60?OK end'
+expect_reply 'SHOW S1' 'DECLARATION S1 *TOTAL E1 BOLT exported=40 scrapped=0?OK sealed'
 
 kill "$pid"
 wait "$pid" || { echo "it didn't exit cleanly on SIGTERM"; exit 1; }

@@ -1,0 +1,124 @@
+#!/usr/bin/env python3
+"""Seals the largest shipments that the limits allow on the built server, with many clerks at once.
+
+The test runner sets PROGRAM and PORT. With --slow, it also runs the cases that take minutes.
+"""
+import os
+import socket
+import subprocess
+import sys
+import time
+from concurrent.futures import ThreadPoolExecutor
+
+TOKEN = "ana-0123456789abcdef"
+MAX_BATCHES, MAX_PARTS, MAX_SIZE = 500, 500, 100_000
+
+
+def name(prefix, number):
+    """Returns a name of the greatest length."""
+    return prefix + str(number).zfill(40 - len(prefix))
+
+
+class Clerk:
+    def __init__(self):
+        self.socket = socket.create_connection(("127.0.0.1", int(os.environ["PORT"])), timeout=120)
+        self.replies = self.socket.makefile(encoding="utf-8")
+        self.ask(f"LOGIN {TOKEN}")
+
+    def ask(self, request, expected="OK"):
+        self.socket.sendall(f"{request}\n".encode())
+        rows = []
+        for row in self.replies:
+            rows.append(row.rstrip("\n"))
+            if row.startswith(("OK", "ERR")):
+                break
+        assert rows and rows[-1].startswith(expected), (request[:80], rows[-1:])
+        return rows
+
+
+def ask_together(requests):
+    def work(share):
+        clerk = Clerk()
+        for request in share:
+            clerk.ask(request)
+
+    with ThreadPoolExecutor(50) as pool:
+        list(pool.map(work, [requests[i::50] for i in range(50)]))
+
+
+def count(rows, kind):
+    return sum(row.startswith(kind + " ") for row in rows)
+
+
+def seal(clerk, shipment):
+    started = time.monotonic()
+    code = clerk.ask(f"MATCH {shipment}", "OK ready code=")[-1].split("=")[1]
+    rows = clerk.ask(f"SEAL {shipment} {code}", "OK sealed")
+    print(f"{shipment}: {len(rows)} rows matched and sealed in {time.monotonic() - started:.1f} s")
+    return [row for row in rows if not row.startswith(("NEARING", "MORE"))]
+
+
+def open_shipment(clerk, shipment, parts, batches):
+    """Each batch has a product of its own, and needs one of every part."""
+    recipe = " ".join(f"{part} 1" for part in parts)
+    products = [name(shipment, i) for i in range(batches)]
+    clerk.ask(f"OPEN {shipment} 2026-06-01")
+    ask_together([f"RECIPE {product} 2026-01-01 {recipe}" for product in products])
+    ask_together([f"BATCH {shipment} {product} 2026-03-01 1" for product in products])
+    return products
+
+
+def most_needs(clerk):
+    parts = [name("A", i) for i in range(MAX_PARTS)]
+    batches = MAX_SIZE // MAX_PARTS // 2
+    ask_together([f"IMPORT {part} {part} 1000 2026-01-01 2026-06-30" for part in parts])
+    open_shipment(clerk, "OVER", parts, MAX_BATCHES)
+    clerk.ask("MATCH OVER", "ERR limit")
+    open_shipment(clerk, "NEEDS", parts, batches)
+    rows = seal(clerk, "NEEDS")
+    assert count(rows, "NEED") + count(rows, "DRAW") == MAX_SIZE
+    assert clerk.ask(f"ENTRY {parts[-1]}")[0].endswith(f"remaining={1000 - batches}")
+    return rows
+
+
+def most_draws(clerk):
+    """Every batch needs the same part, and takes it from many entries of one piece each."""
+    part, units = name("B", 0), MAX_SIZE // MAX_BATCHES - 1
+    entries = MAX_BATCHES * units
+    ask_together([f"IMPORT {name('B', i)} {part} 1 2026-01-01 2026-06-30" for i in range(entries)])
+    products = open_shipment(clerk, "DRAWS", [part], MAX_BATCHES)
+    ask_together([f"BATCH DRAWS {product} 2026-03-01 {units}" for product in products])
+    rows = seal(clerk, "DRAWS")
+    assert count(rows, "TOTAL") == entries and clerk.ask(f"STOCK {part}") == ["OK end"]
+    return rows
+
+
+def most_explanations(clerk):
+    parts = [name("C", i) for i in range(MAX_SIZE // MAX_BATCHES)]
+    open_shipment(clerk, "SHORT", parts, MAX_BATCHES)
+    rows = clerk.ask("MATCH SHORT", f"OK resolving unexplained={MAX_SIZE}")
+    shortages = [row.removeprefix("SHORT ") for row in rows if row.startswith("SHORT ")]
+    ask_together([f"EXPLAIN SHORT {shortage} duty_paid {'x' * 200}" for shortage in shortages])
+    rows = seal(clerk, "SHORT")
+    assert count(rows, "EXPLAINED") == MAX_SIZE
+    return rows
+
+
+def run_server(work):
+    command = [os.environ["PROGRAM"], "--listen", f"127.0.0.1:{os.environ['PORT']}"]
+    environment = {**os.environ, "TOKENS": f"ana:{TOKEN}"}
+    with subprocess.Popen(command, env=environment, stdout=subprocess.PIPE) as server:
+        try:
+            assert server.stdout.readline().startswith(b"listening")
+            return work(Clerk())
+        finally:
+            server.kill()
+
+
+cases = {"NEEDS": most_needs}
+if "--slow" in sys.argv:
+    cases |= {"DRAWS": most_draws, "SHORT": most_explanations}
+
+sealed = run_server(lambda clerk: {shipment: case(clerk) for shipment, case in cases.items()})
+shown = run_server(lambda clerk: {shipment: clerk.ask(f"SHOW {shipment}") for shipment in cases})
+assert shown == sealed, "a declaration changed after a restart"
