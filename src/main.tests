@@ -81,12 +81,13 @@ test "a write that can't be saved isn't visible to later reads" {
   })
 }
 
-test "a bad argument leaves the connection open, but an unknown command closes it" {
+test "a signed-in clerk's typing mistakes leave the connection open, and QUIT closes it" {
   with_server(() => {
     expect send("ana", "ENTRY").starts_with("ERR syntax")
-    reply = write_bytes("ana", "\r\nHELLO\r\n{import_bolts}\r\n", 1s)
-    expect reply.bytes() == "ERR unknown there is no such command\n" and reply.is_closed()
-    expect send("luis", "ENTRY E1\nQUIT") == "ERR missing there is no entry E1\nOK bye"
+    expect send("ana", "\r\nHELLO\r") == "ERR unknown there is no such command"
+    reply = write_bytes("ana", "QUIT\r\n{import_bolts}\r\n", 1s)
+    expect reply.bytes() == "OK bye\n" and reply.is_closed()
+    expect send("luis", "ENTRY E1") == "ERR missing there is no entry E1"
   })
 }
 

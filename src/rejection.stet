@@ -16,5 +16,7 @@ pub type Code =
   | shortage  // A shortage has no explanation.
   | changed   // The figures aren't those that the clerk reviewed.
   | limit     // Something would be larger than the server allows.
+  | down      // The store failed, and nothing was changed.
+  | unsure    // The store failed, and the change may have been saved.
 
 pub fn Rejection.new(code: Code, take message: Text) -> Rejection { Rejection { code, message } }

@@ -9,7 +9,7 @@ import server/rules
 import server/store
 import ./commands
 import ./listings { WarningDays }
-import ./protocol { Command }
+import ./protocol { Command, Query }
 import ./queries
 import ./rejection { Rejection }
 import ./replies { Reply }
@@ -58,17 +58,9 @@ fn serve_clerk(edit connection: listener.Connection, clerk: Str, warning_days: W
     line = connection.read_line(max_line_size)
     if line.trim().is_empty() { continue }
 
-    outcome = respond(line, clerk, warning_days) catch e {
-      match e {
-        Rejection(rejection) => {
-          connection.send("ERR {rejection.code.name} {rejection.message}\n")
-
-          // The client may be speaking another protocol, so its later lines mustn't be run.
-          if rejection.code is :unknown { return }
-          continue
-        }
-        error.Error(failure) => return connection.send(report_store_failure(failure))
-      }
+    outcome = respond(line, clerk, warning_days) catch rejection {
+      connection.send("ERR {rejection.code.name} {rejection.message}\n")
+      continue
     }
 
     reply = outcome else return connection.send("OK bye\n")
@@ -80,10 +72,18 @@ fn serve_clerk(edit connection: listener.Connection, clerk: Str, warning_days: W
 // Returns none if the client asks to quit.
 fn respond(line: [u8], clerk: Str, warning_days: WarningDays) -> Reply? {
   match protocol.parse(line) {
-    :query(query) =>
-      store.read_state(database.state(), state => queries.run(state, query, warning_days))
+    :query(query) => look_up(query, warning_days)
     :command(command) => save(command, clerk, warning_days)
     :quit => none
+  }
+}
+
+fn look_up(query: Query, warning_days: WarningDays) -> Reply {
+  store.read_state(database.state(), state => {
+    queries.run(state, query, warning_days)
+  }) catch error.Error(failure) {
+    Log.line("can't read the store: {failure}")
+    fail Rejection(:down, "the store can't be read")
   }
 }
 
@@ -91,15 +91,13 @@ fn respond(line: [u8], clerk: Str, warning_days: WarningDays) -> Reply? {
 fn save(command: Command, clerk: Str, warning_days: WarningDays) -> Reply {
   database.change(rules.no_caller(), (state, tx) => {
     commands.run(edit state, command, clerk, tx.now, warning_days)
-  })
-}
+  }) catch error.Error(failure) {
+    Log.line("can't save a change: {failure}")
+    if failure.had_no_effect() {
+      fail Rejection(:down, "the store failed, and nothing was changed")
+    }
 
-fn report_store_failure(failure: error.Error) -> Text {
-  Log.line("the store failed: {failure}")
-  if failure.had_no_effect() {
-    "ERR down the store failed, and nothing was changed\n"
-  } else {
-    "ERR unsure the store failed, and the change may have been saved\n"
+    fail Rejection(:unsure, "the store failed, and the change may have been saved")
   }
 }
 
