@@ -64,6 +64,13 @@ fn expand(id: BatchId, batch: Batch, recipe: Recipe) -> List<Need> {
 }
 
 fn need_for(id: BatchId, batch: Batch, part: Part, each: Quantity) -> Need {
+  claim if succeeds {
+    result.batch == id
+      and result.part == part
+      and result.used == each * batch.units
+      and result.scrap == (batch.scrap.get(part) else 0)
+  }
+
   scrap = batch.scrap.get(part) else 0
   used = i128(each.units) * batch.units
   if used + scrap.units > values.max_quantity.units {
