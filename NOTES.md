@@ -14,3 +14,19 @@
 5. No entry is drawn on while an older eligible one has anything left.
 6. Entries are charged exactly what the sealed declarations say, once, even if clerks seal at the same time or the power fails.
 7. A clerk seals only the figures that they reviewed, and a sealed declaration never changes.
+
+## Other rules
+- An entry is for one part. A customs document with several lines is recorded as one entry for each, such as `26-3801-6000123/1`.
+- An entry dated on the build day is eligible, and so is one whose deadline is the export date. A deadline can't be before its entry's date.
+- Entries with the same date are drawn on in the order of their names, compared as text.
+- Within a shipment, the earliest build draws first, and by product name within a day. A batch's products draw before its scrap.
+- Matching reserves nothing. Between shipments, the first to be sealed gets the parts, even if the other was built earlier.
+- A batch needs a recipe in force on its build day, and can't be built after the export date. Dates are as the clerk supplies them, and aren't compared with today's.
+- A recipe for the same product and date replaces the earlier one, for every shipment that isn't sealed. Recipes can't be removed.
+- Scrap has to be of a part in the batch's recipe. Once declared, it's drawn even if a corrected recipe drops that part.
+- An explanation covers a whole shortage. It lapses at the first match that finds a different quantity short.
+- Explaining a shortage of a ready shipment again replaces the explanation, and takes the shipment back to resolving.
+- A shipment with no batches can't be matched.
+- The deadline list has only entries with something left, most urgent first. It isn't part of the declaration, so `SHOW` doesn't repeat it.
+- Every clerk may do everything, to any shipment. Explanations and seals carry the clerk's name.
+- A clerk who is silent for 30 minutes is disconnected, and loses nothing.
