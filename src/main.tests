@@ -91,6 +91,15 @@ test "a signed-in clerk's typing mistakes leave the connection open, and QUIT cl
   })
 }
 
+test "a request that's cut off by a dropped connection isn't run" {
+  with_server(() => {
+    _ = write_bytes("ana", "RECIPE LAMP 2026-01-01 BOLT 4", 1s)
+    scenarios.close("ana")
+    scenarios.wait(1s)
+    expect send("luis", "PARTS LAMP 2026-01-01").starts_with("ERR recipe")
+  })
+}
+
 test "a line that's too long closes the connection" {
   with_server(() => {
     reply = write_bytes("ana", "ENTRY {"A".repeat(70_000)}\n", 1s)
