@@ -9,9 +9,9 @@ import ./state { State }
 const warning_days = 30
 
 // Returns the reply. Any change has to pass the store's rules.
-pub fn send(edit state: State, line: Str) -> Text {
+pub fn send(edit state: State, line: Str, clerk: Str = "ana") -> Text {
   var after = copy state, tx = saved_state.fake_tx("", Moment.epoch())
-  reply = respond(edit after, line) catch e { return "ERR {e.code.name} {e.message}" }
+  reply = respond(edit after, line, clerk) catch e { return "ERR {e.code.name} {e.message}" }
   saved_state.run_rules(state, after, edit tx)
   expect tx.broken_rule is none
 
@@ -19,17 +19,17 @@ pub fn send(edit state: State, line: Str) -> Text {
   (reply.rows + ["OK {reply.summary}"]).join("\n")
 }
 
-fn respond(edit state: State, line: Str) -> Reply {
+fn respond(edit state: State, line: Str, clerk: Str) -> Reply {
   match protocol.parse(line) {
     :query(query) => queries.run(state, query, warning_days)
-    :command(command) => commands.run(edit state, command, "ana", Moment.epoch(), warning_days)
+    :command(command) => commands.run(edit state, command, clerk, Moment.epoch(), warning_days)
     :quit => Reply("bye")
   }
 }
 
 // Sends each line, and expects none to be refused.
-pub fn send_all(edit state: State, lines: [Str]) {
-  for line in lines { expect not send(edit state, line).starts_with("ERR") }
+pub fn send_all(edit state: State, lines: [Str], clerk: Str = "ana") {
+  for line in lines { expect not send(edit state, line, clerk).starts_with("ERR") }
 }
 
 pub fn state_after(lines: [Str]) -> State {

@@ -188,6 +188,30 @@ test "when a seal races a void, the entry is either drawn on or gone" {
   })
 }
 
+test "when a seal races another clerk's explanation, it's refused or has the reviewed one" {
+  with_stocked_server(() => {
+    _ = send("ana", "OPEN S1 2026-06-01\nBATCH S1 LAMP 2026-03-01 26\nMATCH S1")
+    expect send("ana", "EXPLAIN S1 LAMP 2026-03-01 BOLT 4 domestic Peña") == "OK resolving"
+    seal = seal_request("S1", send("ana", "MATCH S1"))
+    (replaced, sealed) = simulate(
+      only: [],
+      () => tasks.all(
+        () => send("luis", "EXPLAIN S1 LAMP 2026-03-01 BOLT 4 other found\nMATCH S1"),
+        () => send("ana", seal),
+      ),
+    )
+
+    if last_line(sealed) == "OK sealed" {
+      expect sealed.contains("BOLT 4 cause=domestic by=ana note=Peña\n")
+      expect replaced.starts_with("ERR stage S1 is sealed")
+    } else {
+      expect sealed.starts_with("ERR stage S1 is resolving") or sealed.starts_with("ERR changed")
+      expect last_line(replaced).starts_with("OK ready")
+      expect send("ana", "ENTRY E1").contains("remaining=100")
+    }
+  })
+}
+
 test "a shortage and its explanation survive a power failure, and so does the declaration" {
   with_stocked_server(() => {
     _ = send("ana", "OPEN S1 2026-06-01\nBATCH S1 LAMP 2026-03-01 26\nMATCH S1")

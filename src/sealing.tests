@@ -66,6 +66,72 @@ test "a seal is refused if any figure has changed since the clerk's review" {
   expect send(edit state, "ENTRY E1").contains("remaining=30")
 }
 
+// S1 needs 40 bolts and spoiled 2. Ana has explained the ones that `in_stock` doesn't cover.
+fn explained_shipment(in_stock: Int) -> State {
+  var state = state_after([
+    "RECIPE LAMP 2026-01-01 BOLT 4",
+    "OPEN S1 2026-06-01",
+    "BATCH S1 LAMP 2026-03-01 10",
+    "SCRAP S1 LAMP 2026-03-01 BOLT 2",
+  ])
+  if in_stock > 0 {
+    send_all(edit state, ["IMPORT E1 BOLT {in_stock} 2026-01-10 2026-06-10"])
+  }
+
+  send_all(edit state, ["MATCH S1"])
+  if in_stock < 42 {
+    send_all(edit state, ["EXPLAIN S1 LAMP 2026-03-01 BOLT {42 - in_stock} domestic invoice 118"])
+  }
+
+  state
+}
+
+test "a seal is refused if an explanation's cause, note or signer has changed since the review" {
+  var state = explained_shipment(in_stock: 35)
+  seal_s1 = review(edit state, "S1")
+  (clerk, cause, note) = each(
+    ("luis", "other", "found on the floor"),
+    ("luis", "domestic", "invoice 118"),
+    ("ana", "duty_paid", "invoice 118"),
+    ("ana", "domestic", "invoice 119"),
+  )
+  send_all(edit state, ["EXPLAIN S1 LAMP 2026-03-01 BOLT 7 {cause} {note}"], clerk)
+  expect send(edit state, seal_s1).starts_with("ERR stage S1 is resolving")
+
+  send_all(edit state, ["MATCH S1"], clerk)
+  expect send(edit state, seal_s1).starts_with("ERR changed")
+  expect send(edit state, "ENTRY E1").contains("remaining=35")
+
+  seal_again = review(edit state, "S1")
+  expect send(edit state, seal_again).contains("BOLT 7 cause={cause} by={clerk} note={note}\n")
+}
+
+// The total stays 42, so the explanation still fits. With 35 or fewer in stock, so do the draws.
+test "a seal is refused if a quantity has moved between used and scrap since the review" {
+  var state = explained_shipment(in_stock: each(0, 35, 42))
+  seal_s1 = review(edit state, "S1")
+  change = each("BATCH S1 LAMP 2026-03-01 9", "RECIPE LAMP 2026-01-01 BOLT 3.6")
+  send_all(edit state, ["REVISE S1", change, "SCRAP S1 LAMP 2026-03-01 BOLT 6"], clerk: "luis")
+  expect last_line(send(edit state, "MATCH S1", clerk: "luis")).starts_with("OK ready")
+  expect send(edit state, seal_s1).starts_with("ERR changed")
+
+  seal_again = review(edit state, "S1")
+  expect send(edit state, seal_again).contains("NEED BOLT used=36 scrap=6\n")
+}
+
+test "a seal is refused if only the units, the recipe's date or an entry's name or date differs" {
+  var state = explained_shipment(in_stock: 42)
+  seal_s1 = review(edit state, "S1")
+  changes = each(
+    ["BATCH S1 LAMP 2026-03-01 20", "RECIPE LAMP 2026-01-01 BOLT 2"],
+    ["REVISE S1", "RECIPE LAMP 2026-02-01 BOLT 4"],
+    ["VOID E1", "IMPORT E2 BOLT 42 2026-01-10 2026-06-10"],
+    ["VOID E1", "IMPORT E1 BOLT 42 2026-01-11 2026-06-10"],
+  )
+  send_all(edit state, ["REVISE S1", changes[0], changes[1], "MATCH S1"], clerk: "luis")
+  expect send(edit state, seal_s1).starts_with("ERR changed")
+}
+
 test "a change that doesn't touch the figures doesn't hold up a seal" {
   var state = two_shipments()
   seal_s1 = review(edit state, "S1")
