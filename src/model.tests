@@ -1,15 +1,18 @@
 // Compares the server with a slow model of the spec, which takes parts from entries one piece at a
 // time. It shares no code with the server, and sees only its replies.
 import sim
-import ./desk { last_line, seal_request, send, send_all }
+import ./desk { last_line, send, send_all }
 import ./state { State }
 
 // Days are in January 2026. With so few of everything, ties and near misses are common.
-const parts: List<Text> = ["BOLT", "NUT"]
+const parts: List<Text> = ["BOLT", "NUT", "WIRE"]
 const products: List<Text> = ["FAN", "LAMP"]
 
 fn date(day: Int) -> Text { "2026-01-{day.zero_pad(2)}" }
 
+// ## The model
+
+// Every quantity in the model is a number of pieces.
 data ModelEntry {
   id: Text,
   part: Text,
@@ -22,10 +25,51 @@ data ModelEntry {
 
 fn ModelEntry.left(self) -> Int { @arrived - @exported - @scrapped }
 
-// `each` and `scrap` have a number for each of `parts`.
-data ModelRecipe { product: Text, since: Int, each: List<Int> }
-data ModelBatch { product: Text, built: Int, units: Int, scrap: List<Int> }
-data Model { entries: List<ModelEntry> = [], recipes: List<ModelRecipe> = [] }
+data ModelRecipe { product: Text, since: Int, each: Map<Text, Int> }
+data Shortage { pieces: Int, explanation: Text? }
+
+data ModelBatch {
+  product: Text,
+  built: Int,
+  units: Int,
+  scrap: Map<Text, Int> = Map(),
+  shortages: Map<Text, Shortage> = Map(),
+}
+
+fn ModelBatch.name(self) -> Text { "{@product} {date(@built)}" }
+
+data Review { code: Text, rows: List<Text> }
+type Stage = draft | resolving | ready
+
+data ModelShipment {
+  id: Text,
+  export_day: Int,
+  stage: Stage = :draft,
+  batches: List<ModelBatch> = [],
+  reviews: List<Review> = [],
+}
+
+fn ModelShipment.unexplained(self) -> Int {
+  @batches.sum(batch => batch.shortages.count((_, shortage) => shortage.explanation is none))
+}
+
+data Model {
+  millionths_in_piece: Int,
+  entries: List<ModelEntry> = [],
+  recipes: List<ModelRecipe> = [],
+  declarations: Map<Text, List<Text>> = Map(),
+}
+
+fn Model.amount(self, pieces: Int) -> Text {
+  millionths = pieces * @millionths_in_piece
+  var text = "{millionths / 1_000_000}.{(millionths % 1_000_000).zero_pad(6)}"
+  while text.ends_with("0") { _ = text.pop() }
+  text.trim_suffix(".")
+}
+
+fn Model.split(self, exported: Int, scrapped: Int) -> Text {
+  "exported={@amount(exported)} scrapped={@amount(scrapped)}"
+}
 
 fn Model.recipe(self, product: Str, day: Int) -> ModelRecipe {
   for since in reverse 1..=day {
@@ -49,115 +93,298 @@ fn Model.take_piece(edit self, part: Str, built: Int, export_day: Int, is_scrap:
   true
 }
 
-// Charges the entries, and returns the shortages.
-fn Model.ship(edit self, batches: [ModelBatch], export_day: Int) -> List<Text> {
-  var shortages = List<Text>()
-  for batch in batches.sorted_by(it => (it.built, it.product[..])) {
-    recipe = @recipe(batch.product, batch.built)
-    for i, part in parts {
-      used = recipe.each[i] * batch.units
-      var short = 0
-      for piece in 0..used + batch.scrap[i] {
-        if not @take_piece(part, batch.built, export_day, is_scrap: piece >= used) { short += 1 }
-      }
+// Returns each entry that has been charged since `before`, with just those charges, oldest first.
+fn Model.charges_since(self, before: [ModelEntry]) -> List<ModelEntry> {
+  var charges = List<ModelEntry>()
+  for i, now in @entries {
+    (exported, scrapped) = (now.exported - before[i].exported, now.scrapped - before[i].scrapped)
+    if exported + scrapped > 0 { charges.push(ModelEntry { ..now, exported, scrapped }) }
+  }
 
-      if short > 0 {
-        shortages.push("{batch.product} {date(batch.built)} {part} {short}")
-      }
+  charges.sorted_by(it => (it.day, it.id[..]))
+}
+
+// Charges the entries, notes the batch's shortages, and returns its rows.
+fn Model.ship_batch(edit self, edit batch: ModelBatch, export_day: Int) -> List<Text> {
+  recipe = @recipe(batch.product, batch.built)
+  var rows: List<Text> = ["BATCH {batch.name()} units={batch.units} recipe={date(recipe.since)}"]
+  var needed = recipe.each.keys()
+  for part, _ in batch.scrap { needed.push_unique(part) }
+
+  earlier_shortages = replace(edit batch.shortages, Map())
+  for part in needed {
+    used = (recipe.each.get(part) else 0) * batch.units
+    scrap = batch.scrap.get(part) else 0
+    rows.push("NEED {part} used={@amount(used)} scrap={@amount(scrap)}")
+
+    before = copy @entries
+    var short = 0
+    for piece in 0..used + scrap {
+      if not @take_piece(part, batch.built, export_day, is_scrap: piece >= used) { short += 1 }
+    }
+
+    for it in @charges_since(before) {
+      rows.push("DRAW {it.id} date={date(it.day)} {@split(it.exported, it.scrapped)}")
+    }
+
+    if short == 0 { continue }
+    shortage = "{batch.name()} {part} {@amount(short)}"
+    if earlier_shortages.get(part) is some(it)
+        and it.pieces == short
+        and it.explanation is some(explanation) {
+      batch.shortages[part] = it
+      rows.push("EXPLAINED {shortage} {explanation}")
+    } else {
+      batch.shortages[part] = Shortage { pieces: short, explanation: none }
+      rows.push("SHORT {shortage}")
     }
   }
 
-  shortages
+  rows
+}
+
+fn Model.ship(edit self, edit shipment: ModelShipment) -> List<Text> {
+  var rows: List<Text> = ["SHIPMENT {shipment.id} export={date(shipment.export_day)}"]
+  shipment.batches.sort_by(it => (it.built, it.product[..]))
+  export_day = shipment.export_day
+  for edit batch in shipment.batches { rows.append(@ship_batch(edit batch, export_day)) }
+  rows
 }
 
 fn Model.entry_rows(self) -> List<Text> {
   @entries.sorted_by(it => it.id[..]).map(it => {
-    "{it.id} {it.part} date={date(it.day)} deadline={date(it.deadline)} arrived={it.arrived}"
-      + " exported={it.exported} scrapped={it.scrapped} remaining={it.left()}"
+    "ENTRY {it.id} {it.part} date={date(it.day)} deadline={date(it.deadline)}"
+      + " arrived={@amount(it.arrived)} {@split(it.exported, it.scrapped)}"
+      + " remaining={@amount(it.left())}"
   })
 }
 
-fn rows(reply: Str, kind: Str) -> List<Text> {
-  reply.lines().filter(row => row.starts_with("{kind} ")).map(row => Text(row[kind.size + 1..]))
+// Every deadline is within 30 days.
+fn Model.deadline_rows(self, day: Int) -> List<Text> {
+  @entries.filter(it => it.left() > 0).sorted_by(it => (it.deadline, it.id[..])).map(it => {
+    "{if it.deadline < day { "OVERDUE" } else { "NEARING" }} {it.id} {it.part}"
+      + " deadline={date(it.deadline)} days={it.deadline - day} remaining={@amount(it.left())}"
+  })
 }
 
+// ## Requests, each made of both the server and the model
+
+fn rows_of(reply: Str) -> List<Text> { reply.lines().map(row => Text(row)) }
+
+fn expect_refusal(edit state: State, request: Str, code: Str) {
+  expect send(edit state, request).starts_with("ERR {code} ")
+}
+
+// A name may have been used by an entry that was voided.
 fn add_entry(edit state: State, edit model: Model) {
-  id = "E{Sim.below(9)}-{model.entries.size}"
-  part = parts[Sim.below(2)]
-  day = 1 + Sim.below(5)
-  entry = ModelEntry { id, part, day, deadline: 5 + Sim.below(5), arrived: 1 + Sim.below(20) }
-  send_all(edit state, ["IMPORT {id} {part} {entry.arrived} {date(day)} {date(entry.deadline)}"])
+  id = "E{Sim.below(40)}"
+  (part, day, deadline) = (sim.one_of(parts), 1 + Sim.below(5), 5 + Sim.below(5))
+  entry = ModelEntry { id, part, day, deadline, arrived: 1 + Sim.below(20) }
+  request = "IMPORT {id} {part} {model.amount(entry.arrived)} {date(day)} {date(deadline)}"
+  if model.entries.any(it => it.id == id) { return expect_refusal(edit state, request, "exists") }
+  send_all(edit state, [request])
   model.entries.push(entry)
 }
 
+fn void_entry(edit state: State, edit model: Model) {
+  if model.entries.is_empty() { return }
+  at = Sim.below(model.entries.size)
+  entry = model.entries[at]
+  request = "VOID {entry.id}"
+  if entry.exported + entry.scrapped > 0 { return expect_refusal(edit state, request, "drawn") }
+  send_all(edit state, [request])
+  model.entries.remove(at)
+}
+
+// A recipe has from one to all of the parts, in any order.
 fn add_recipe(edit state: State, edit model: Model, product: Str, since: Int) {
-  each = List.filled_by(2, _ => 1 + Sim.below(3))
-  send_all(edit state, ["RECIPE {product} {date(since)} BOLT {each[0]} NUT {each[1]}"])
+  var each = Map<Text, Int>()
+  for _ in 0..=Sim.below(4) { each[sim.one_of(parts)] = 1 + Sim.below(3) }
+  listed = each.map((part, pieces) => "{part} {model.amount(pieces)}").join(" ")
+  send_all(edit state, ["RECIPE {product} {date(since)} {listed}"])
   model.recipes.push(ModelRecipe { product, since, each })
 }
 
-fn draft(edit state: State, id: Str, export_day: Int) -> List<ModelBatch> {
-  send_all(edit state, ["OPEN {id} {date(export_day)}"])
-  var batches = List<ModelBatch>()
-  for _ in 0..=Sim.below(3) {
-    batch = ModelBatch {
-      product: products[Sim.below(2)],
-      built: 1 + Sim.below(5),
-      units: 1 + Sim.below(3),
-      scrap: List.filled_by(2, _ => Sim.below(3)),
-    }
-
-    name = "{id} {batch.product} {date(batch.built)}"
-    send_all(edit state, [
-      "BATCH {name} {batch.units}",
-      "SCRAP {name} BOLT {batch.scrap[0]}",
-      "SCRAP {name} NUT {batch.scrap[1]}",
-    ])
-    batches.retain(it => it.product != batch.product or it.built != batch.built)
-    batches.push(batch)
-  }
-
-  batches
-}
-
-// Takes a shipment through its shortages. Some clerks give up before explaining the last one.
-fn ship(edit state: State, edit model: Model, id: Str) {
+fn open(edit state: State, id: Str) -> ModelShipment {
   export_day = 5 + Sim.below(3)
-  batches = draft(edit state, id, export_day)
-  var shipped = copy model
-  shortages = shipped.ship(batches, export_day)
-  expect rows(send(edit state, "MATCH {id}"), "SHORT") == shortages
-
-  for i, shortage in shortages {
-    expect last_line(send(edit state, "MATCH {id}"))
-      == "OK resolving unexplained={shortages.size - i}"
-    if Sim.below(8) == 0 { return }
-    send_all(edit state, ["EXPLAIN {id} {shortage} domestic invoice"])
-  }
-
-  seal = seal_request(id, send(edit state, "MATCH {id}"))
-  declaration = send(edit state, seal)
-  expect last_line(declaration) == "OK sealed"
-  expect rows(declaration, "EXPLAINED").size == shortages.size
-  model = shipped
-
-  // Every deadline is within 30 days.
-  listed = rows(declaration, "OVERDUE") + rows(declaration, "NEARING")
-  open = model.entries.filter(it => it.left() > 0).sorted_by(it => (it.deadline, it.id[..]))
-  expect listed.map(row => Text(row.cut(' ').0)) == open.map(it => it.id)
+  send_all(edit state, ["OPEN {id} {date(export_day)}"])
+  ModelShipment { id, export_day }
 }
 
-test "the server agrees with a model that draws one piece at a time" (_seed: u64) {
-  var state = State {}, model = Model {}
-  for product in products { add_recipe(edit state, edit model, product, since: 1) }
+// Returns whether the edit was made.
+fn send_edit(edit state: State, shipment: ModelShipment, request: Str) -> Bool {
+  if shipment.stage is :draft {
+    send_all(edit state, [request])
+  } else {
+    expect_refusal(edit state, request, "stage")
+  }
 
-  for step in 0..24 {
-    match Sim.below(6) {
-      0 => ship(edit state, edit model, "S{step}")
-      1 => add_recipe(edit state, edit model, products[Sim.below(2)], since: 1 + Sim.below(5))
-      else => add_entry(edit state, edit model)
+  shipment.stage is :draft
+}
+
+fn set_units(edit state: State, edit shipment: ModelShipment) {
+  (product, built, units) = (sim.one_of(products), 1 + Sim.below(5), 1 + Sim.below(3))
+  batch = ModelBatch { product, built, units }
+  if not send_edit(edit state, shipment, "BATCH {shipment.id} {batch.name()} {units}") { return }
+  if edit shipment.batches.first_where(it => it.name() == batch.name()) is some(listed) {
+    listed.units = units
+  } else {
+    shipment.batches.push(batch)
+  }
+}
+
+fn set_scrap(edit state: State, model: Model, edit shipment: ModelShipment, at: Int) {
+  batch = shipment.batches[at]
+  (part, pieces) = (sim.one_of(parts), Sim.below(4))
+  request = "SCRAP {shipment.id} {batch.name()} {part} {model.amount(pieces)}"
+  is_known = model.recipe(batch.product, batch.built).each.has(part) or batch.scrap.has(part)
+  if shipment.stage is :draft and not is_known {
+    return expect_refusal(edit state, request, "recipe")
+  }
+
+  if not send_edit(edit state, shipment, request) { return }
+  edit scrap = shipment.batches[at].scrap
+  if pieces == 0 { scrap.swap_remove(part) } else { scrap[part] = pieces }
+}
+
+fn edit_draft(edit state: State, model: Model, edit shipment: ModelShipment) {
+  if shipment.batches.is_empty() { return set_units(edit state, edit shipment) }
+  at = Sim.below(shipment.batches.size)
+  match Sim.below(10) {
+    0 => {
+      request = "DROP {shipment.id} {shipment.batches[at].name()}"
+      if send_edit(edit state, shipment, request) { shipment.batches.remove(at) }
+    }
+    1 => {
+      day = 5 + Sim.below(3)
+      request = "DATE {shipment.id} {date(day)}"
+      if send_edit(edit state, shipment, request) { shipment.export_day = day }
+    }
+    2..=4 => set_units(edit state, edit shipment)
+    else => set_scrap(edit state, model, edit shipment, at)
+  }
+}
+
+fn match_shipment(edit state: State, model: Model, edit shipment: ModelShipment) {
+  request = "MATCH {shipment.id}"
+  if shipment.batches.is_empty() { return expect_refusal(edit state, request, "empty") }
+
+  var trial = copy model  // Matching reserves nothing.
+  rows = trial.ship(edit shipment)
+  reply = send(edit state, request)
+  if shipment.unexplained() > 0 {
+    expect rows_of(reply) == rows + ["OK resolving unexplained={shipment.unexplained()}"]
+    shipment.stage = :resolving
+  } else {
+    code = last_line(reply).trim_prefix("OK ready code=")
+    expect rows_of(reply) == rows + ["OK ready code={code}"]
+    shipment.stage = :ready
+    shipment.reviews.push(Review { code, rows })
+  }
+}
+
+// Explains most of the open shortages, and replaces a few explanations.
+fn explain(edit state: State, model: Model, edit shipment: ModelShipment) {
+  for edit batch in shipment.batches {
+    for part, shortage in copy batch.shortages {
+      is_rare = Sim.below(6) == 0
+      if is_rare == (shortage.explanation is none) { continue }
+
+      (clerk, cause) = (sim.one_of(["ana", "luis"]), sim.one_of(["domestic", "other"]))
+      note = "invoice {Sim.below(2)}"
+      what = "{shipment.id} {batch.name()} {part} {model.amount(shortage.pieces)}"
+      send_all(edit state, ["EXPLAIN {what} {cause} {note}"], clerk)
+      explanation = "cause={cause} by={clerk} note={note}"
+      batch.shortages[part] = Shortage { ..shortage, explanation }
+      shipment.stage = :resolving
+    }
+  }
+}
+
+// Quotes the code of any earlier match. Returns whether the shipment was sealed.
+fn seal(edit state: State, edit model: Model, shipment: ModelShipment) -> Bool {
+  if shipment.reviews.is_empty() { return false }
+  review = sim.one_of(shipment.reviews.last_items(2))
+  request = "SEAL {shipment.id} {review.code}"
+  var shipped = copy model, current = copy shipment
+  rows = shipped.ship(edit current)
+  refusal: Str? = if shipment.stage is not :ready {
+    "stage"
+  } else if current.unexplained() > 0 {
+    "shortage"
+  } else if rows != review.rows {
+    "changed"
+  } else {
+    none
+  }
+
+  if refusal is some(code) {
+    expect_refusal(edit state, request, code)
+    return false
+  }
+
+  // The totals are in the order that their entries are first drawn on.
+  totals = shipped.charges_since(model.entries)
+    .sorted_by(it => rows.find_where(row => row.starts_with("DRAW {it.id} ")) else 0)
+    .map(it => "TOTAL {it.id} {it.part} {model.split(it.exported, it.scrapped)}")
+  heading: List<Text> = ["DECLARATION {shipment.id} sealed=1970-01-01T00:00:00.000Z by=ana"]
+  declaration = heading + rows + totals
+  expect rows_of(send(edit state, request))
+    == declaration + shipped.deadline_rows(shipment.export_day) + ["OK sealed"]
+  model = shipped
+  model.declarations[shipment.id] = declaration
+  true
+}
+
+// Mostly does what the shipment's stage calls for. Returns whether it was sealed or canceled.
+fn work_on(edit state: State, edit model: Model, edit shipment: ModelShipment) -> Bool {
+  match (Sim.below(20), shipment.stage) {
+    (0, :draft) => {
+      send_all(edit state, ["CANCEL {shipment.id}"])
+      return true
+    }
+    (0..=1, _) => {
+      send_all(edit state, ["REVISE {shipment.id}"])
+      shipment.stage = :draft
+    }
+    (2, _) | (7..=19, :draft) => edit_draft(edit state, model, edit shipment)
+    (3, _) | (10..=19, :ready) => return seal(edit state, edit model, shipment)
+    (4..=6, _) => match_shipment(edit state, model, edit shipment)
+    else => {
+      explain(edit state, model, edit shipment)
+      if Sim.below(4) > 0 { match_shipment(edit state, model, edit shipment) }
+    }
+  }
+
+  false
+}
+
+// Three shipments are open at a time, and their steps are mixed with each other's.
+test "the server agrees with a model that draws one piece at a time" (_seed: u64) {
+  var state = State {}
+  var model = Model { millionths_in_piece: sim.one_of([1_000_000, 250_000, 1, 1_234_567_891]) }
+  for product in products { add_recipe(edit state, edit model, product, since: 1) }
+  for _ in 0..Sim.below(10) { add_entry(edit state, edit model) }
+
+  var shipments = List.filled_by(3, i => open(edit state, "S{i}"))
+  for step in 0..100 {
+    match Sim.below(20) {
+      0 => void_entry(edit state, edit model)
+      1 => add_recipe(edit state, edit model, sim.one_of(products), since: 1 + Sim.below(5))
+      2..=4 => add_entry(edit state, edit model)
+      else => {
+        edit shipment = shipments[Sim.below(3)]
+        if work_on(edit state, edit model, edit shipment) {
+          is_sealed = model.declarations.has(shipment.id)
+          shipment = open(edit state, if is_sealed { "S1-{step}" } else { copy shipment.id })
+        }
+      }
     }
 
-    expect rows(send(edit state, "ENTRIES"), "ENTRY") == model.entry_rows()
+    expect rows_of(send(edit state, "ENTRIES")) == model.entry_rows() + ["OK end"]
+  }
+
+  for id, declaration in model.declarations {
+    expect rows_of(send(edit state, "SHOW {id}")) == declaration + ["OK sealed"]
   }
 }
