@@ -81,7 +81,18 @@ pub fn State.batch(self, id: ShipmentId, batch: BatchId) -> Batch {
 
 // They're in the order that they were built, and by product within a day.
 pub fn State.batches_of(self, id: ShipmentId) -> List<(BatchId, Batch)> {
-  @batches.all().under(id).map(row => (row.key().1, row.value()))
+  claim every (batch_id, batch) in result { identical(@batches.row((id, batch_id)), some(batch)) }
+  claim every batch_id: BatchId {
+    if @batches.row((id, batch_id)) is not none {
+      any listed in result { listed.0 == batch_id }
+    }
+  }
+
+  claim every j in 0..result.size {
+    every i in 0..j { result[i].0 < result[j].0 }
+  }
+
+  @batches.all().under(id).to_list().map(((key, batch)) => (key.1, batch))
 }
 
 pub fn State.remove_batches(edit self, id: ShipmentId) {

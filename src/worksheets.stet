@@ -1,5 +1,6 @@
 // Works out where a shipment's parts come from. Nothing here changes the stored entries.
 import time { Date }
+import ./guarantees { are_needs_of, expands, is_complete }
 import ./recipes { Recipe }
 import ./rejection { Rejection }
 import ./shipments { Batch, BatchId, Explanation }
@@ -29,15 +30,26 @@ pub fn Line.is_settled(self) -> Bool {
 }
 
 pub fn work_out(state: State, id: ShipmentId, size_limit: Int = max_size) -> Worksheet {
+  claim if succeeds { result.shipment == id and is_complete(result, state) }
+
   export_date = state.shipment(id).export_date
   var stocks = Map<Part, Stock>(), batches = List<MatchedBatch>(), size = 0
 
   // The earliest builds go first. They have the fewest entries to choose from, so a later build
   // could otherwise take the only parts that they can use.
-  for (batch_id, batch) in state.batches_of(id) {
+  listed = state.batches_of(id)
+  for done, (batch_id, batch) in listed {
+    invariant batches.size == done
+    invariant every i in 0..done {
+      batches[i].id == listed[i].0 and expands(batches[i], listed[i].1, state.recipes)
+    }
+
     (recipe_date, recipe) = recipes.in_force(state.recipes, batch_id.product, batch_id.built)
     var lines = List<Line>()
-    for need in expand(batch_id, batch, recipe) {
+    needs = expand(batch_id, batch, recipe)
+    for at, need in needs {
+      invariant lines.map(line => line.allocation.need) == needs[..at]
+
       edit stock = stocks.get_or_insert_by(need.part, () => Stock(state.open_entries(need.part)))
       allocation = stock.allocate(need, export_date)
       size += 1 + allocation.draws.size
@@ -57,6 +69,8 @@ pub fn work_out(state: State, id: ShipmentId, size_limit: Int = max_size) -> Wor
 
 // Declared scrap is still drawn if a corrected recipe no longer has its part.
 fn expand(id: BatchId, batch: Batch, recipe: Recipe) -> List<Need> {
+  claim if succeeds { are_needs_of(result, id, batch, recipe) }
+
   only_scrapped = batch.scrap.keys().filter(part => not recipe.parts.has(part))
   (recipe.parts.keys() + only_scrapped).map(part => {
     need_for(id, batch, part, each: recipe.parts.get(part) else 0)

@@ -1,0 +1,65 @@
+// The rules in NOTES.md, as the claims state them. Nothing here runs, and none of it calls the code
+// that it judges.
+import time { Date }
+import ./recipes { Recipe, Recipes }
+import ./shipments { Batch, BatchId }
+import ./state { State }
+import ./stock { Need }
+import ./values { Part, Product }
+import ./worksheets { MatchedBatch, Worksheet }
+
+// ## Rule 4: nothing is left out
+
+// The worksheet has each of the shipment's batches once, earliest build first, and no others.
+pub spec fn is_complete(worksheet: Worksheet, state: State) -> Bool {
+  (shipment, batches) = (worksheet.shipment, worksheet.batches)
+  has_every_batch = every id: BatchId {
+    if state.batches.row((shipment, id)) is not none { batches.any(matched => matched.id == id) }
+  }
+
+  is_in_order = every j in 0..batches.size {
+    every i in 0..j { batches[i].id < batches[j].id }
+  }
+
+  are_expanded = every matched in batches {
+    state.batches.row((shipment, matched.id)) is some(batch)
+      and expands(matched, batch, state.recipes)
+  }
+
+  state.shipments.row(shipment)?.export_date == some(worksheet.export_date)
+    and has_every_batch
+    and is_in_order
+    and are_expanded
+}
+
+// The batch is expanded by the recipe of its own build day.
+pub spec fn expands(matched: MatchedBatch, batch: Batch, recipes: Recipes) -> Bool {
+  matched.units == batch.units
+    and is_in_force(recipes, matched.id.product, matched.recipe_date, matched.id.built)
+    and recipes.row((matched.id.product, matched.recipe_date)) is some(recipe)
+    and are_needs_of(matched.lines.map(line => line.allocation.need), matched.id, batch, recipe)
+}
+
+// The product has a recipe from `since`, and no later one had taken effect by `day`.
+spec fn is_in_force(recipes: Recipes, product: Product, since: Date, day: Date) -> Bool {
+  since <= day and recipes.row((product, since)) is not none and every later: Date {
+    if since < later <= day { recipes.row((product, later)) is none }
+  }
+}
+
+// Each part that's in the recipe or was scrapped has exactly one need, for just those quantities.
+pub spec fn are_needs_of(needs: [Need], id: BatchId, batch: Batch, recipe: Recipe) -> Bool {
+  has_each_part = every part: Part {
+    needs.any(need => need.part == part) == (recipe.parts.has(part) or batch.scrap.has(part))
+  }
+
+  has_none_twice = every j in 0..needs.size {
+    every i in 0..j { needs[i].part != needs[j].part }
+  }
+
+  has_each_part and has_none_twice and every need in needs {
+    need.batch == id
+      and need.used.units == (recipe.parts.get(need.part) else 0).units * batch.units
+      and need.scrap == (batch.scrap.get(need.part) else 0)
+  }
+}
