@@ -34,6 +34,19 @@ pub fn Entry.is_eligible(self, part: Part, built: Date, export_date: Date) -> Bo
   @part == part and @date <= built and export_date <= @deadline
 }
 
+// Entries with the same date go by their names.
+pub fn Entry.is_older_than(self, other: Entry) -> Bool {
+  @date < other.date or (@date == other.date and @id < other.id)
+}
+
+// Whether this is `was`, charged that many more millionths and otherwise the same.
+pub spec fn Entry.is_after(self, was: Entry, exported: Int, scrapped: Int) -> Bool {
+  (@id, @part, @date, @deadline, @arrived)
+      == (was.id, was.part, was.date, was.deadline, was.arrived)
+    and @exported.units == was.exported.units + exported
+    and @scrapped.units == was.scrapped.units + scrapped
+}
+
 pub fn Entry.charge(edit self, exported: Quantity, scrapped: Quantity) {
   require exported + scrapped <= @remaining
   claim @exported == old @exported + exported and @scrapped == old @scrapped + scrapped

@@ -8,6 +8,7 @@ import ./entries { Entry }
 import ./recipes { Recipes }
 import ./rejection { Rejection }
 import ./shipments { Action, Batch, BatchId, Shipment }
+import ./stock
 import ./values { EntryId, Part, ShipmentId }
 
 // These have only the entries with something left, so they stay small as the years go by.
@@ -57,7 +58,40 @@ pub fn State.entry(self, id: EntryId) -> Entry {
 
 // A part's entries that have something left, by date and then by name.
 pub fn State.open_entries(self, part: Part) -> List<Entry> {
-  @entries.all_by(it => it.open_by_age).under(part).values()
+  claim every entry in result {
+    @entries.row(entry.id) == some(entry) and entry.part == part and entry.remaining > 0
+  }
+
+  claim every id: EntryId {
+    if @entries.row(id) is some(entry) and entry.part == part and entry.remaining > 0 {
+      entry.id == id and result.has(entry)
+    }
+  }
+
+  claim stock.are_distinct(result)
+
+  var open = List<Entry>()
+  rows = @entries.all_by(it => it.open_by_age).under(part).to_list()
+  prove every (id, entry) in rows { @entries.row(id) == some(entry) }
+  prove every (_, entry) in rows { entry.remaining > 0 }
+  prove every (_, entry) in rows { entry.part == part }
+  for at, (id, entry) in rows {
+    invariant open == rows[..at].map(row => row.1)
+    invariant every i in 0..at { rows[i].1.id == rows[i].0 }
+    invariant every j in 0..at {
+      every i in 0..j { (open[i].date, open[i].id) < (open[j].date, open[j].id) }
+    }
+
+    // A proof can't learn either of these from the store.
+    if entry.id != id { panic("an entry is stored under its own name") }
+    if open.last() is some(last) and not last.is_older_than(entry) {
+      panic("the index has each entry once, in order")
+    }
+
+    open.push(entry)
+  }
+
+  open
 }
 
 pub fn State.shipment(self, id: ShipmentId) -> Shipment {

@@ -31,19 +31,39 @@ pub type Allocation {
 
 pub Allocation is store.Row
 
+// What some draws take from one entry, in millionths.
+pub spec fn exported_by(draws: [Draw], id: EntryId) -> Int {
+  draws.sum(draw => if draw.entry == id { draw.exported.units } else { 0 })
+}
+
+pub spec fn scrapped_by(draws: [Draw], id: EntryId) -> Int {
+  draws.sum(draw => if draw.entry == id { draw.scrapped.units } else { 0 })
+}
+
 // A working copy of some entries. Drawing on it doesn't change the stored ones.
-pub type Stock { entries: List<Entry> }
+pub type Stock { pub readonly entries: List<Entry> }
+  claim are_distinct(@entries)
   claim every i in 0..@entries.size {
-    every j in i..@entries.size { @entries[i].date <= @entries[j].date }
+    every j in i..@entries.size {
+      (@entries[i].date, @entries[i].id) <= (@entries[j].date, @entries[j].id)
+    }
   }
 
-// Entries with the same date are drawn on in the order given.
+pub spec fn are_distinct(entries: [Entry]) -> Bool {
+  every j in 0..entries.size {
+    every i in 0..j { entries[i].id != entries[j].id }
+  }
+}
+
 pub fn Stock.new(take entries: List<Entry>) -> Stock {
-  entries.sort_by(entry => entry.date)
+  proved require are_distinct(entries)
+  claim is_permutation(result.entries, old entries)
+
+  entries.sort_with((a, b) => a.is_older_than(b))
   Stock { entries }
 }
 
-spec fn may_supply(entry: Entry, need: Need, export_date: Date) -> Bool {
+pub spec fn may_supply(entry: Entry, need: Need, export_date: Date) -> Bool {
   entry.part == need.part and entry.date <= need.batch.built and export_date <= entry.deadline
 }
 
@@ -67,6 +87,11 @@ pub fn Stock.allocate(edit self, need: Need, export_date: Date) -> Allocation {
     }
   }
 
+  claim every i in 0..before.size {
+    id = before[i].id
+    @entries[i].is_after(before[i], exported_by(result.draws, id), scrapped_by(result.draws, id))
+  }
+
   claim @entries.sum(entry => entry.remaining) + need.used + need.scrap
     == before.sum(entry => entry.remaining) + result.short
 
@@ -77,6 +102,16 @@ pub fn Stock.allocate(edit self, need: Need, export_date: Date) -> Allocation {
           and before[older].date < before[newer].date
           and may_supply(before[older], need, export_date) {
         @entries[older].remaining == 0
+      }
+    }
+  }
+
+  // Of two entries with the same date, the older is the one whose name comes first.
+  claim every draw in result.draws {
+    every i in 0..before.size {
+      if (before[i].date, before[i].id) < (draw.entry_date, draw.entry)
+          and may_supply(before[i], need, export_date) {
+        @entries[i].remaining == 0
       }
     }
   }

@@ -20,6 +20,11 @@ test "the oldest entry is used up first, whatever order they were given in" {
   expect allocate(edit stock, 10, 20) == ["B 6 0", "C 10 0", "short 4"]
 }
 
+test "entries with the same date are drawn on by name, whatever order they were given in" {
+  var stock = Stock([bolts("E9", 10, 1), bolts("A", 10, 2), bolts("E10", 10, 1)])
+  expect allocate(edit stock, 10, 24) == ["E10 10 0", "E9 10 0", "A 4 0", "short 0"]
+}
+
 test "scrap is drawn after the parts in the products" {
   var stock = Stock([bolts("A", 10, 1), bolts("B", 2, 2)])
   expect allocate(edit stock, 10, 9, scrap: 5) == ["A 9 1", "B 0 2", "short 2"]
