@@ -4,8 +4,8 @@ import time { Date }
 import ./recipes { Recipe, Recipes }
 import ./shipments { Batch, BatchId }
 import ./state { State }
-import ./stock { Need }
-import ./values { Part, Product }
+import ./stock { Allocation, Need, exported_by, may_supply, scrapped_by }
+import ./values { EntryId, Part, Product }
 import ./worksheets { MatchedBatch, Worksheet }
 
 // ## Rule 4: nothing is left out
@@ -62,4 +62,59 @@ pub spec fn are_needs_of(needs: [Need], id: BatchId, batch: Batch, recipe: Recip
       and need.used.units == (recipe.parts.get(need.part) else 0).units * batch.units
       and need.scrap == (batch.scrap.get(need.part) else 0)
   }
+}
+
+// ## Rules 2 and 5: the oldest eligible entries go first
+
+// All of the batches' allocations, in the order that they're made.
+pub spec fn allocations_of(batches: [MatchedBatch]) -> [Allocation] {
+  batches.flat_map(batch => batch.lines.map(line => line.allocation))
+}
+
+// Each need draws on what the earlier ones have left of the stored entries.
+pub spec fn are_drawn_in_turn(allocations: [Allocation], state: State, export_date: Date) -> Bool {
+  every i in 0..allocations.size {
+    is_drawn_oldest_first(allocations[i], allocations[..i + 1], state, export_date)
+  }
+}
+
+// `so_far` ends with this allocation.
+pub spec fn is_drawn_oldest_first(
+  allocation: Allocation,
+  so_far: [Allocation],
+  state: State,
+  export_date: Date,
+) -> Bool {
+  are_eligible = every draw in allocation.draws {
+    state.entries.row(draw.entry) is some(entry)
+      and may_supply(entry, allocation.need, export_date)
+      and draw.entry_date == entry.date
+  }
+
+  // An eligible entry is passed over, for a newer one or for a shortage, only if it's used up.
+  are_eligible and every id: EntryId {
+    if state.entries.row(id) is some(entry)
+        and may_supply(entry, allocation.need, export_date)
+        and (allocation.short > 0
+          or allocation.draws.any(draw => (entry.date, id) < (draw.entry_date, draw.entry))) {
+      exported_from(so_far, id) + scrapped_from(so_far, id) == entry.remaining.units
+    }
+  }
+}
+
+// No entry gives more than it has left.
+pub spec fn fit(allocations: [Allocation], state: State) -> Bool {
+  every id: EntryId {
+    exported_from(allocations, id) + scrapped_from(allocations, id)
+      <= (state.entries.row(id)?.remaining else 0).units
+  }
+}
+
+// What the allocations take from one entry, in millionths.
+pub spec fn exported_from(allocations: [Allocation], id: EntryId) -> Int {
+  allocations.sum(allocation => exported_by(allocation.draws, id))
+}
+
+pub spec fn scrapped_from(allocations: [Allocation], id: EntryId) -> Int {
+  allocations.sum(allocation => scrapped_by(allocation.draws, id))
 }

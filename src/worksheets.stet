@@ -1,11 +1,12 @@
 // Works out where a shipment's parts come from. Nothing here changes the stored entries.
 import time { Date }
-import ./guarantees { are_needs_of, expands, is_complete }
+import ./guarantees { allocations_of, are_drawn_in_turn, are_needs_of, fit, expands, is_complete }
 import ./recipes { Recipe }
 import ./rejection { Rejection }
 import ./shipments { Batch, BatchId, Explanation }
 import ./state { State }
-import ./stock { Allocation, Need, Stock }
+import ./stock { Allocation, Need }
+import ./stockroom { Stockroom }
 import ./values { Amount, Part, Quantity, ShipmentId, Units }
 
 // The most needs and draws, taken together, that a shipment can have. It's sealed in one change to
@@ -31,14 +32,20 @@ pub fn Line.is_settled(self) -> Bool {
 
 pub fn work_out(state: State, id: ShipmentId, size_limit: Int = max_size) -> Worksheet {
   claim if succeeds { result.shipment == id and is_complete(result, state) }
+  claim if succeeds {
+    are_drawn_in_turn(allocations_of(result.batches), state, result.export_date)
+      and fit(allocations_of(result.batches), state)
+  }
 
   export_date = state.shipment(id).export_date
-  var stocks = Map<Part, Stock>(), batches = List<MatchedBatch>(), size = 0
+  var room = Stockroom(state, export_date), batches = List<MatchedBatch>(), size = 0
 
   // The earliest builds go first. They have the fewest entries to choose from, so a later build
   // could otherwise take the only parts that they can use.
   listed = state.batches_of(id)
   for done, (batch_id, batch) in listed {
+    invariant identical(room.state, state) and room.export_date == export_date
+    invariant room.given == allocations_of(batches)
     invariant batches.size == done
     invariant every i in 0..done {
       batches[i].id == listed[i].0 and expands(batches[i], listed[i].1, state.recipes)
@@ -48,10 +55,11 @@ pub fn work_out(state: State, id: ShipmentId, size_limit: Int = max_size) -> Wor
     var lines = List<Line>()
     needs = expand(batch_id, batch, recipe)
     for at, need in needs {
+      invariant identical(room.state, state) and room.export_date == export_date
+      invariant room.given == allocations_of(batches) + lines.map(line => line.allocation)
       invariant lines.map(line => line.allocation.need) == needs[..at]
 
-      edit stock = stocks.get_or_insert_by(need.part, () => Stock(state.open_entries(need.part)))
-      allocation = stock.allocate(need, export_date)
+      allocation = room.allocate(need)
       size += 1 + allocation.draws.size
       if size > size_limit {
         fail Rejection(:limit, "{id} has over {size_limit} needs and draws, so split it")
