@@ -1,7 +1,9 @@
 // A sealed declaration. It has its own copy of every figure, so correcting a recipe later doesn't
 // affect it.
 import server/store
+import ./guarantees { allocations_of, exported_from, scrapped_from }
 import ./rejection { Rejection }
+import ./stock { Allocation, Draw, exported_by, scrapped_by }
 import ./values { Amount, EntryId, Part }
 import ./worksheets { Worksheet }
 
@@ -38,16 +40,50 @@ pub data Total { part: Part, exported: Amount = 0, scrapped: Amount = 0 }
 
 // They're in the order that the entries are first drawn on.
 pub fn Declaration.totals(self) -> Map<EntryId, Total> {
+  claim are_totals_of(result, allocations_of(@worksheet.batches))
+
   var totals = Map<EntryId, Total>()
-  for batch in @worksheet.batches {
-    for line in batch.lines {
-      for draw in line.allocation.draws {
-        edit total = totals.get_or_insert(draw.entry, Total { part: line.allocation.need.part })
-        total.exported += draw.exported
-        total.scrapped += draw.scrapped
-      }
+  for done, batch in @worksheet.batches {
+    spec earlier = allocations_of(@worksheet.batches[..done])
+
+    invariant are_totals_of(totals, earlier)
+
+    for at, line in batch.lines {
+      invariant are_totals_of(totals, earlier + batch.lines[..at].map(it => it.allocation))
+
+      add_draws(edit totals, line.allocation)
     }
   }
 
   totals
+}
+
+fn add_draws(edit totals: Map<EntryId, Total>, allocation: Allocation) {
+  claim have_gained(totals, old totals, allocation.draws)
+
+  for at, draw in allocation.draws {
+    invariant have_gained(totals, old totals, allocation.draws[..at])
+
+    edit total = totals.get_or_insert(draw.entry, Total { part: allocation.need.part })
+    total.exported += draw.exported
+    total.scrapped += draw.scrapped
+  }
+}
+
+pub spec fn are_totals_of(totals: Map<EntryId, Total>, allocations: [Allocation]) -> Bool {
+  every id: EntryId {
+    (totals.get(id)?.exported else 0).units == exported_from(allocations, id)
+      and (totals.get(id)?.scrapped else 0).units == scrapped_from(allocations, id)
+      and (not totals.has(id) or allocations.any(it => it.draws.any(draw => draw.entry == id)))
+  }
+}
+
+spec fn have_gained(now: Map<EntryId, Total>, was: Map<EntryId, Total>, draws: [Draw]) -> Bool {
+  every id: EntryId {
+    (now.get(id)?.exported else 0).units
+        == (was.get(id)?.exported else 0).units + exported_by(draws, id)
+      and (now.get(id)?.scrapped else 0).units
+        == (was.get(id)?.scrapped else 0).units + scrapped_by(draws, id)
+      and (not now.has(id) or was.has(id) or draws.any(draw => draw.entry == id))
+  }
 }

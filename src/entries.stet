@@ -49,6 +49,7 @@ pub spec fn Entry.is_after(self, was: Entry, exported: Int, scrapped: Int) -> Bo
 
 pub fn Entry.charge(edit self, exported: Quantity, scrapped: Quantity) {
   require exported + scrapped <= @remaining
+  proved require exported + scrapped <= @remaining
   claim @exported == old @exported + exported and @scrapped == old @scrapped + scrapped
   claim @arrived == old @arrived
 

@@ -5,7 +5,7 @@ import ./recipes { Recipe, Recipes }
 import ./shipments { Batch, BatchId }
 import ./state { State }
 import ./stock { Allocation, Need, exported_by, may_supply, scrapped_by }
-import ./values { EntryId, Part, Product }
+import ./values { EntryId, Part, Product, ShipmentId }
 import ./worksheets { MatchedBatch, Worksheet }
 
 // ## Rule 4: nothing is left out
@@ -117,4 +117,33 @@ pub spec fn exported_from(allocations: [Allocation], id: EntryId) -> Int {
 
 pub spec fn scrapped_from(allocations: [Allocation], id: EntryId) -> Int {
   allocations.sum(allocation => scrapped_by(allocation.draws, id))
+}
+
+// ## Rule 6: entries are charged just what is declared
+
+// The change adds a right declaration for this shipment, which had none, and charges its draws.
+pub spec fn seals(before: State, after: State, id: ShipmentId) -> Bool {
+  before.declarations.row(id) is none
+    and after.declarations.differs_only_at(before.declarations, id)
+    and after.declarations.row(id) is some(declaration)
+    and declaration.worksheet.shipment == id
+    and is_complete(declaration.worksheet, before)
+    and are_drawn_in_turn(
+      allocations_of(declaration.worksheet.batches),
+      before,
+      declaration.worksheet.export_date,
+    )
+    and are_charged(before, after, allocations_of(declaration.worksheet.batches))
+}
+
+// Every entry is charged what the allocations take from it, and none is added or removed.
+pub spec fn are_charged(before: State, after: State, allocations: [Allocation]) -> Bool {
+  every id: EntryId {
+    (exported, scrapped) = (exported_from(allocations, id), scrapped_from(allocations, id))
+    if before.entries.row(id) is some(was) {
+      after.entries.row(id) is some(now) and now.is_after(was, exported, scrapped)
+    } else {
+      after.entries.row(id) is none and exported == 0 and scrapped == 0
+    }
+  }
 }

@@ -1,11 +1,12 @@
 // Seals a shipment, which is the only thing that charges entries.
 import ./declarations { Declaration }
+import ./guarantees { allocations_of, are_charged, are_drawn_in_turn, fit, seals }
 import ./listings { WarningDays }
 import ./rejection { Rejection }
 import ./replies { Reply }
 import ./shipments { Shipment }
 import ./state { State }
-import ./values { ShipmentId }
+import ./values { EntryId, ShipmentId }
 import ./worksheets
 
 // Other clerks may have sealed, imported or edited since the match that gave `code`. So this works
@@ -18,22 +19,46 @@ pub fn seal(
   now: Moment,
   warning_days: WarningDays,
 ) -> Reply {
+  claim if succeeds { seals(old state, state, id) }
+
   shipment = state.shipment_for(:seal, id)
   declaration = Declaration(worksheets.work_out(state, id), clerk, now)
   if replies.review_code(replies.worksheet_rows(declaration.worksheet)) != code {
     fail Rejection(:changed, "that code isn't for the current figures of {id}: MATCH it again")
   }
 
-  for entry_id, total in declaration.totals() {
-    var entry = state.entry(entry_id)
-    entry.charge(total.exported, total.scrapped)
-    state.entries.put(entry_id, entry)
-  }
-
+  charge_entries(edit state, declaration)
   rows = replies.declaration_rows(declaration)
     + listings.deadlines(state, shipment.export_date, warning_days, cursor: "")
   state.declarations.insert(id, declaration)
   state.shipments.put(id, Shipment { ..shipment, stage: :sealed })
   state.remove_batches(id)  // The declaration has them now.
   Reply { rows, summary: "sealed" }
+}
+
+fn charge_entries(edit state: State, declaration: Declaration) {
+  spec allocations = allocations_of(declaration.worksheet.batches)
+  proved require are_drawn_in_turn(allocations, state, declaration.worksheet.export_date)
+  proved require fit(allocations, state)
+  claim succeeds and are_charged(old state, state, allocations)
+  claim identical(state, State { ..old state, entries: state.entries })
+
+  totals = declaration.totals()
+  prove every id, _ in totals { state.entries.row(id) is not none }
+  for id, total in totals {
+    invariant identical(state, State { ..old state, entries: state.entries })
+    invariant every other: EntryId {
+      if totals.get(other) is some(charged) and not _rest.has(other) {
+        (old state).entries.row(other) is some(was)
+          and state.entries.row(other) is some(now)
+          and now.is_after(was, charged.exported.units, charged.scrapped.units)
+      } else {
+        state.entries.row(other) == (old state).entries.row(other)
+      }
+    }
+
+    var entry = state.entry(id)
+    entry.charge(total.exported, total.scrapped)
+    state.entries.put(id, entry)
+  }
 }
