@@ -1,7 +1,8 @@
 // The requests that write. Each one edits a copy of the State, which is discarded if the request is
 // refused, so a command doesn't have to undo its earlier edits.
 import ./drafts
-import ./entries { Entry }
+import ./entries { NewEntry }
+import ./guarantees { charges_nothing, seals, stages_agree }
 import ./listings { WarningDays }
 import ./matching
 import ./protocol { Command }
@@ -19,6 +20,16 @@ pub fn run(
   now: Moment,
   warning_days: WarningDays,
 ) -> Reply {
+  claim if succeeds {
+    if command is :seal(id, _) {
+      seals(old state, state, id)
+    } else {
+      charges_nothing(old state, state)
+    }
+  }
+
+  claim if succeeds and stages_agree(old state) { stages_agree(state) }
+
   match command {
     :add_entry(entry) => add_entry(edit state, entry)
     :void_entry(id) => void_entry(edit state, id)
@@ -41,7 +52,7 @@ pub fn run(
   }
 }
 
-fn add_entry(edit state: State, entry: Entry) -> Reply {
+fn add_entry(edit state: State, entry: NewEntry) -> Reply {
   if state.entries.has(entry.id) { fail Rejection(:exists, "entry {entry.id} already exists") }
   state.entries.insert(entry.id, entry)
   Reply("imported")

@@ -19,6 +19,9 @@ pub type Entry {
 
 pub Entry is store.Row
 
+// An entry that nothing has drawn on.
+pub type NewEntry = Entry where it.remaining == it.arrived
+
 pub fn Entry.new(id: EntryId, part: Part, arrived: Quantity, date: Date, deadline: Date) -> Entry {
   claim succeeds == (date <= deadline)
   claim if succeeds { result.arrived == arrived and result.remaining == arrived }

@@ -147,3 +147,32 @@ pub spec fn are_charged(before: State, after: State, allocations: [Allocation]) 
     }
   }
 }
+
+// The change leaves the declarations alone, and so charges and refunds nothing.
+pub spec fn charges_nothing(before: State, after: State) -> Bool {
+  identical(after.declarations, before.declarations) and every id: EntryId {
+    (was, now) = (before.entries.row(id), after.entries.row(id))
+    (now?.exported else 0) == (was?.exported else 0)
+      and (now?.scrapped else 0) == (was?.scrapped else 0)
+  }
+}
+
+// Each entry's figures are the sums of all that the declarations have ever drawn on it.
+pub spec fn books_agree(state: State) -> Bool {
+  every id: EntryId {
+    entry = state.entries.row(id)
+    (entry?.exported else 0).units
+        == state.declarations.sum(it => exported_from(allocations_of(it.worksheet.batches), id))
+      and (entry?.scrapped else 0).units
+        == state.declarations.sum(it => scrapped_from(allocations_of(it.worksheet.batches), id))
+  }
+}
+
+// A shipment is sealed just if it has a declaration, which can't have an unexplained shortage.
+pub spec fn stages_agree(state: State) -> Bool {
+  every id: ShipmentId {
+    (state.shipments.row(id)?.stage == some(:sealed)) == (state.declarations.row(id) is not none)
+  }
+}
+
+pub proof fn new_state_agrees() { claim books_agree(State {}) and stages_agree(State {}) }

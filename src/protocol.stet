@@ -1,6 +1,6 @@
 // Parses a line into a request. README.md lists the commands.
 import time { Date }
-import ./entries { Entry }
+import ./entries { Entry, NewEntry }
 import ./recipes { Recipe }
 import ./rejection { Rejection }
 import ./shipments { BatchId, Cause }
@@ -20,7 +20,7 @@ pub type Query =
   | show(id: ShipmentId)
 
 pub type Command =
-  | add_entry(entry: Entry)
+  | add_entry(entry: NewEntry)
   | void_entry(id: EntryId)
   | set_recipe(product: Product, since: Date, recipe: Recipe)
   | open(id: ShipmentId, export_date: Date)
@@ -91,7 +91,7 @@ pub fn parse(line: [u8]) -> Request {
   request
 }
 
-fn parse_entry(edit words: Words) -> Entry {
+fn parse_entry(edit words: Words) -> NewEntry {
   Entry(words.entry(), words.part(), words.positive_quantity(), words.date(), words.date())
 }
 

@@ -5,6 +5,7 @@ import server/store
 import ./audit
 import ./declarations { Declaration }
 import ./entries { Entry }
+import ./guarantees { books_agree, charges_nothing, seals, stages_agree }
 import ./recipes { Recipes }
 import ./rejection { Rejection }
 import ./shipments { Action, Batch, BatchId, Shipment }
@@ -42,13 +43,30 @@ pub const database = saved_state.Database<State>.new()
 pub State is saved_state.Stored {
   // This runs after every change, and nothing is saved if a rule is broken.
   fn rules(before: State, after: State, edit tx: saved_state.Tx) {
-    tx.guard_rule(
+    kept_sealed = tx.keeps_rule(
       "a sealed shipment never changes",
       audit.sealed_shipments_are_fixed(before, after),
     )
-    tx.guard_rule("what arrived never changes", audit.arrivals_are_fixed(before, after))
+    proved require kept_sealed
+
+    kept_arrivals =
+      tx.keeps_rule("what arrived never changes", audit.arrivals_are_fixed(before, after))
+    proved require kept_arrivals
+
+    kept_names =
+      tx.keeps_rule("an entry is stored under its own name", audit.names_match(before, after))
+    proved require kept_names
+
     tx.guard_rule("entries are charged just what is declared", audit.charges_match(before, after))
     tx.guard_rule("draws are on eligible entries", audit.draws_are_eligible(before, after))
+
+    // These never run. They're proved of every change, including any that's added later.
+    if not tx.skips_proof {
+      proved require charges_nothing(before, after)
+        or any id: ShipmentId { seals(before, after, id) }
+      proved require if books_agree(before) { books_agree(after) }
+      proved require if stages_agree(before) { stages_agree(after) }
+    }
   }
 }
 
