@@ -8,6 +8,17 @@ import ./stock { Allocation, Need, exported_by, may_supply, scrapped_by }
 import ./values { EntryId, Part, Product, ShipmentId }
 import ./worksheets { MatchedBatch, Worksheet }
 
+// ## Rule 3: every shortage is explained
+
+pub spec fn is_explained(worksheet: Worksheet) -> Bool {
+  every batch in worksheet.batches {
+    every line in batch.lines {
+      line.allocation.short == 0
+        or (line.explanation is some(given) and given.quantity == line.allocation.short)
+    }
+  }
+}
+
 // ## Rule 4: nothing is left out
 
 // The worksheet has each of the shipment's batches once, earliest build first, and no others.
@@ -30,6 +41,20 @@ pub spec fn is_complete(worksheet: Worksheet, state: State) -> Bool {
     and has_every_batch
     and is_in_order
     and are_expanded
+}
+
+// The shipment has batches, and each had a recipe by its build day.
+pub spec fn can_be_expanded(state: State, shipment: ShipmentId) -> Bool {
+  has_a_batch = any id: BatchId { state.batches.row((shipment, id)) is not none }
+  have_recipes = every id: BatchId {
+    if state.batches.row((shipment, id)) is not none {
+      any since: Date {
+        since <= id.built and state.recipes.row((id.product, since)) is not none
+      }
+    }
+  }
+
+  state.shipments.row(shipment) is not none and has_a_batch and have_recipes
 }
 
 // The batch is expanded by the recipe of its own build day.

@@ -1,13 +1,13 @@
 // Seals a shipment, which is the only thing that charges entries.
 import ./declarations { Declaration }
-import ./guarantees { allocations_of, are_charged, are_drawn_in_turn, fit, seals }
+import ./guarantees { allocations_of, are_charged, are_drawn_in_turn, fit, is_explained, seals }
 import ./listings { WarningDays }
 import ./rejection { Rejection }
 import ./replies { Reply }
 import ./shipments { Shipment }
 import ./state { State }
 import ./values { EntryId, ShipmentId }
-import ./worksheets
+import ./worksheets { Worksheet }
 
 // Other clerks may have sealed, imported or edited since the match that gave `code`. So this works
 // the shipment out again, in the same change that charges the entries.
@@ -19,11 +19,29 @@ pub fn seal(
   now: Moment,
   warning_days: WarningDays,
 ) -> Reply {
-  claim if succeeds { seals(old state, state, id) }
+  spec before = old state
+
+  claim if succeeds { seals(before, state, id) }
+
+  // **Only what was reviewed.** The declaration's figures are ones that have the clerk's code.
+  claim if succeeds {
+    before.shipments.row(id)?.stage == some(:ready)
+      and state.declarations.row(id) is some(declaration)
+      and code_of(declaration.worksheet) == code
+      and declaration.sealed_by == clerk
+  }
+
+  // **Nothing else is refused.**
+  claim if before.shipments.row(id)?.stage == some(:ready)
+      and worksheets.work_out(before, id) returns worksheet
+      and is_explained(worksheet)
+      and code_of(worksheet) == code {
+    succeeds
+  }
 
   shipment = state.shipment_for(:seal, id)
   declaration = Declaration(worksheets.work_out(state, id), clerk, now)
-  if replies.review_code(replies.worksheet_rows(declaration.worksheet)) != code {
+  if code_of(declaration.worksheet) != code {
     fail Rejection(:changed, "that code isn't for the current figures of {id}: MATCH it again")
   }
 
@@ -35,6 +53,8 @@ pub fn seal(
   state.remove_batches(id)  // The declaration has them now.
   Reply { rows, summary: "sealed" }
 }
+
+fn code_of(worksheet: Worksheet) -> Text { replies.review_code(replies.worksheet_rows(worksheet)) }
 
 fn charge_entries(edit state: State, declaration: Declaration) {
   spec allocations = allocations_of(declaration.worksheet.batches)

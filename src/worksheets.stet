@@ -1,6 +1,8 @@
 // Works out where a shipment's parts come from. Nothing here changes the stored entries.
 import time { Date }
-import ./guarantees { allocations_of, are_drawn_in_turn, are_needs_of, fit, expands, is_complete }
+import ./guarantees {
+  allocations_of, are_drawn_in_turn, are_needs_of, can_be_expanded, fit, expands, is_complete,
+}
 import ./recipes { Recipe }
 import ./rejection { Rejection }
 import ./shipments { Batch, BatchId, Explanation }
@@ -36,6 +38,9 @@ pub fn work_out(state: State, id: ShipmentId, size_limit: Int = max_size) -> Wor
     are_drawn_in_turn(allocations_of(result.batches), state, result.export_date)
       and fit(allocations_of(result.batches), state)
   }
+
+  // Only a limit stops a shipment whose batches all have recipes from being worked out.
+  claim if can_be_expanded(state, id) { succeeds or fails Rejection { code: :limit, .. } }
 
   export_date = state.shipment(id).export_date
   var room = Stockroom(state, export_date), batches = List<MatchedBatch>(), size = 0
@@ -78,6 +83,7 @@ pub fn work_out(state: State, id: ShipmentId, size_limit: Int = max_size) -> Wor
 // Declared scrap is still drawn if a corrected recipe no longer has its part.
 fn expand(id: BatchId, batch: Batch, recipe: Recipe) -> List<Need> {
   claim if succeeds { are_needs_of(result, id, batch, recipe) }
+  claim succeeds or fails Rejection { code: :limit, .. }
 
   only_scrapped = batch.scrap.keys().filter(part => not recipe.parts.has(part))
   (recipe.parts.keys() + only_scrapped).map(part => {
