@@ -3,7 +3,7 @@
 import time { Date }
 import ./recipes { Recipe, Recipes }
 import ./shipments { Batch, BatchId }
-import ./state { State }
+import ./state { Entries, State }
 import ./stock { Allocation, Need, exported_by, may_supply, scrapped_by }
 import ./values { EntryId, Part, Product, ShipmentId }
 import ./worksheets { MatchedBatch, Worksheet }
@@ -47,14 +47,16 @@ pub spec fn is_complete(worksheet: Worksheet, state: State) -> Bool {
 pub spec fn can_be_expanded(state: State, shipment: ShipmentId) -> Bool {
   has_a_batch = any id: BatchId { state.batches.row((shipment, id)) is not none }
   have_recipes = every id: BatchId {
-    if state.batches.row((shipment, id)) is not none {
-      any since: Date {
-        since <= id.built and state.recipes.row((id.product, since)) is not none
-      }
-    }
+    if state.batches.row((shipment, id)) is not none { has_recipe(state.recipes, id) }
   }
 
   state.shipments.row(shipment) is not none and has_a_batch and have_recipes
+}
+
+pub spec fn has_recipe(recipes: Recipes, batch: BatchId) -> Bool {
+  any since: Date {
+    since <= batch.built and recipes.row((batch.product, since)) is not none
+  }
 }
 
 // The batch is expanded by the recipe of its own build day.
@@ -97,9 +99,13 @@ pub spec fn allocations_of(batches: [MatchedBatch]) -> [Allocation] {
 }
 
 // Each need draws on what the earlier ones have left of the stored entries.
-pub spec fn are_drawn_in_turn(allocations: [Allocation], state: State, export_date: Date) -> Bool {
+pub spec fn are_drawn_in_turn(
+  allocations: [Allocation],
+  entries: Entries,
+  export_date: Date,
+) -> Bool {
   every i in 0..allocations.size {
-    is_drawn_oldest_first(allocations[i], allocations[..i + 1], state, export_date)
+    is_drawn_oldest_first(allocations[i], allocations[..i + 1], entries, export_date)
   }
 }
 
@@ -107,18 +113,18 @@ pub spec fn are_drawn_in_turn(allocations: [Allocation], state: State, export_da
 pub spec fn is_drawn_oldest_first(
   allocation: Allocation,
   so_far: [Allocation],
-  state: State,
+  entries: Entries,
   export_date: Date,
 ) -> Bool {
   are_eligible = every draw in allocation.draws {
-    state.entries.row(draw.entry) is some(entry)
+    entries.row(draw.entry) is some(entry)
       and may_supply(entry, allocation.need, export_date)
       and draw.entry_date == entry.date
   }
 
   // An eligible entry is passed over, for a newer one or for a shortage, only if it's used up.
   are_eligible and every id: EntryId {
-    if state.entries.row(id) is some(entry)
+    if entries.row(id) is some(entry)
         and may_supply(entry, allocation.need, export_date)
         and (allocation.short > 0
           or allocation.draws.any(draw => (entry.date, id) < (draw.entry_date, draw.entry))) {
@@ -128,10 +134,10 @@ pub spec fn is_drawn_oldest_first(
 }
 
 // No entry gives more than it has left.
-pub spec fn fit(allocations: [Allocation], state: State) -> Bool {
+pub spec fn fit(allocations: [Allocation], entries: Entries) -> Bool {
   every id: EntryId {
     exported_from(allocations, id) + scrapped_from(allocations, id)
-      <= (state.entries.row(id)?.remaining else 0).units
+      <= (entries.row(id)?.remaining else 0).units
   }
 }
 
@@ -155,7 +161,7 @@ pub spec fn seals(before: State, after: State, id: ShipmentId) -> Bool {
     and is_complete(declaration.worksheet, before)
     and are_drawn_in_turn(
       allocations_of(declaration.worksheet.batches),
-      before,
+      before.entries,
       declaration.worksheet.export_date,
     )
     and are_charged(before, after, allocations_of(declaration.worksheet.batches))

@@ -58,8 +58,8 @@ fn code_of(worksheet: Worksheet) -> Text { replies.review_code(replies.worksheet
 
 fn charge_entries(edit state: State, declaration: Declaration) {
   spec allocations = allocations_of(declaration.worksheet.batches)
-  proved require are_drawn_in_turn(allocations, state, declaration.worksheet.export_date)
-  proved require fit(allocations, state)
+  proved require are_drawn_in_turn(allocations, state.entries, declaration.worksheet.export_date)
+  proved require fit(allocations, state.entries)
   claim succeeds and are_charged(old state, state, allocations)
   claim identical(state, State { ..old state, entries: state.entries })
 

@@ -26,6 +26,8 @@ pub EntryIndexes is store.Indexes<EntryId, Entry> {
   }
 }
 
+pub type Entries = store.Table<EntryId, Entry, store.InMemory, EntryIndexes>
+
 pub type State {
   pub entries: store.Table<EntryId, Entry, store.InMemory, EntryIndexes> = store.Table(),
   pub recipes: Recipes = store.Table(),
@@ -75,13 +77,13 @@ pub fn State.entry(self, id: EntryId) -> Entry {
 }
 
 // A part's entries that have something left, by date and then by name.
-pub fn State.open_entries(self, part: Part) -> List<Entry> {
+pub fn open_entries(entries: Entries, part: Part) -> List<Entry> {
   claim every entry in result {
-    @entries.row(entry.id) == some(entry) and entry.part == part and entry.remaining > 0
+    entries.row(entry.id) == some(entry) and entry.part == part and entry.remaining > 0
   }
 
   claim every id: EntryId {
-    if @entries.row(id) is some(entry) and entry.part == part and entry.remaining > 0 {
+    if entries.row(id) is some(entry) and entry.part == part and entry.remaining > 0 {
       entry.id == id and result.has(entry)
     }
   }
@@ -89,8 +91,8 @@ pub fn State.open_entries(self, part: Part) -> List<Entry> {
   claim stock.are_distinct(result)
 
   var open = List<Entry>()
-  rows = @entries.all_by(it => it.open_by_age).under(part).to_list()
-  prove every (id, entry) in rows { @entries.row(id) == some(entry) }
+  rows = entries.all_by(it => it.open_by_age).under(part).to_list()
+  prove every (id, entry) in rows { entries.row(id) == some(entry) }
   prove every (_, entry) in rows { entry.remaining > 0 }
   prove every (_, entry) in rows { entry.part == part }
   for at, (id, entry) in rows {

@@ -1,12 +1,13 @@
 // Works out where a shipment's parts come from. Nothing here changes the stored entries.
 import time { Date }
 import ./guarantees {
-  allocations_of, are_drawn_in_turn, are_needs_of, can_be_expanded, fit, expands, is_complete,
+  allocations_of, are_drawn_in_turn, are_needs_of, can_be_expanded, fit, expands, has_recipe,
+  is_complete,
 }
-import ./recipes { Recipe }
+import ./recipes { Recipe, Recipes }
 import ./rejection { Rejection }
 import ./shipments { Batch, BatchId, Explanation }
-import ./state { State }
+import ./state { Entries, State }
 import ./stock { Allocation, Need }
 import ./stockroom { Stockroom }
 import ./values { Amount, Part, Quantity, ShipmentId, Units }
@@ -22,12 +23,6 @@ pub data MatchedBatch { id: BatchId, units: Units, recipe_date: Date, lines: Lis
 // A batch has a line for each part.
 pub data Line { allocation: Allocation, explanation: Explanation? }
 
-// An explanation lapses if its shortage grows or shrinks, since the clerk vouched for one quantity.
-fn Line.new(take allocation: Allocation, offered: Explanation?) -> Line {
-  still_fits = offered?.quantity == some(allocation.short)
-  Line { allocation, explanation: if still_fits { offered } else { none } }
-}
-
 pub fn Line.is_settled(self) -> Bool {
   @allocation.short == 0 or @explanation?.quantity == some(@allocation.short)
 }
@@ -35,32 +30,87 @@ pub fn Line.is_settled(self) -> Bool {
 pub fn work_out(state: State, id: ShipmentId, size_limit: Int = max_size) -> Worksheet {
   claim if succeeds { result.shipment == id and is_complete(result, state) }
   claim if succeeds {
-    are_drawn_in_turn(allocations_of(result.batches), state, result.export_date)
-      and fit(allocations_of(result.batches), state)
+    are_drawn_in_turn(allocations_of(result.batches), state.entries, result.export_date)
+      and fit(allocations_of(result.batches), state.entries)
   }
 
   // Only a limit stops a shipment whose batches all have recipes from being worked out.
   claim if can_be_expanded(state, id) { succeeds or fails Rejection { code: :limit, .. } }
 
   export_date = state.shipment(id).export_date
-  var room = Stockroom(state, export_date), batches = List<MatchedBatch>(), size = 0
+  drafted = drafted_batches(state, id)
+  var batches = draw_parts(state.entries, state.recipes, id, export_date, drafted, size_limit)
+  spec drawn = batches
+  add_explanations(edit batches, state, id)
+  proof same_draws(batches, drawn, state, id)
+  Worksheet { shipment: id, export_date, batches }
+}
+
+// The shipment's batches, without the shortages and explanations that matching has added.
+fn drafted_batches(state: State, id: ShipmentId) -> List<(BatchId, Batch)> {
+  claim every (batch_id, batch) in result {
+    state.batches.row((id, batch_id)) is some(stored)
+      and identical(batch, Batch { units: stored.units, scrap: stored.scrap })
+  }
+
+  claim every batch_id: BatchId {
+    if state.batches.row((id, batch_id)) is not none {
+      any listed in result { listed.0 == batch_id }
+    }
+  }
+
+  claim every j in 0..result.size {
+    every i in 0..j { result[i].0 < result[j].0 }
+  }
+
+  state.batches_of(id)
+    .map(((batch_id, batch)) => (batch_id, Batch { units: batch.units, scrap: batch.scrap }))
+}
+
+// This is given nothing that a match edits, which is how a proof knows that a seal gets the same
+// draws as the match before it.
+fn draw_parts(
+  entries: Entries,
+  all_recipes: Recipes,
+  id: ShipmentId,
+  export_date: Date,
+  drafted: [(BatchId, Batch)],
+  size_limit: Int,
+) -> List<MatchedBatch> {
+  claim if succeeds {
+    result.size == drafted.size and every i in 0..result.size {
+      result[i].id == drafted[i].0 and expands(result[i], drafted[i].1, all_recipes)
+    }
+  }
+
+  claim if succeeds {
+    are_drawn_in_turn(allocations_of(result), entries, export_date)
+      and fit(allocations_of(result), entries)
+  }
+
+  claim if drafted.size > 0
+      and every (batch_id, _) in drafted { has_recipe(all_recipes, batch_id) } {
+    succeeds or fails Rejection { code: :limit, .. }
+  }
+
+  if drafted.is_empty() { fail Rejection(:empty, "{id} has no batches") }
+  var room = Stockroom(entries, export_date), batches = List<MatchedBatch>(), size = 0
 
   // The earliest builds go first. They have the fewest entries to choose from, so a later build
   // could otherwise take the only parts that they can use.
-  listed = state.batches_of(id)
-  for done, (batch_id, batch) in listed {
-    invariant identical(room.state, state) and room.export_date == export_date
+  for done, (batch_id, batch) in drafted {
+    invariant identical(room.entries, entries) and room.export_date == export_date
     invariant room.given == allocations_of(batches)
     invariant batches.size == done
     invariant every i in 0..done {
-      batches[i].id == listed[i].0 and expands(batches[i], listed[i].1, state.recipes)
+      batches[i].id == drafted[i].0 and expands(batches[i], drafted[i].1, all_recipes)
     }
 
-    (recipe_date, recipe) = recipes.in_force(state.recipes, batch_id.product, batch_id.built)
+    (recipe_date, recipe) = recipes.in_force(all_recipes, batch_id.product, batch_id.built)
     var lines = List<Line>()
     needs = expand(batch_id, batch, recipe)
     for at, need in needs {
-      invariant identical(room.state, state) and room.export_date == export_date
+      invariant identical(room.entries, entries) and room.export_date == export_date
       invariant room.given == allocations_of(batches) + lines.map(line => line.allocation)
       invariant lines.map(line => line.allocation.need) == needs[..at]
 
@@ -70,14 +120,63 @@ pub fn work_out(state: State, id: ShipmentId, size_limit: Int = max_size) -> Wor
         fail Rejection(:limit, "{id} has over {size_limit} needs and draws, so split it")
       }
 
-      lines.push(Line(allocation, batch.explanations.get(need.part)))
+      lines.push(Line { allocation, explanation: none })
     }
 
     batches.push(MatchedBatch { id: batch_id, units: batch.units, recipe_date, lines })
   }
 
-  if batches.is_empty() { fail Rejection(:empty, "{id} has no batches") }
-  Worksheet { shipment: id, export_date, batches }
+  batches
+}
+
+fn add_explanations(edit batches: List<MatchedBatch>, state: State, id: ShipmentId) {
+  claim batches == (old batches).map(matched => explained(matched, state, id))
+
+  for done in 0..batches.size {
+    invariant batches.size == (old batches).size
+    invariant every i in 0..batches.size {
+      batches[i] == if i < done { explained((old batches)[i], state, id) } else { (old batches)[i] }
+    }
+
+    edit matched = batches[done]
+    stored = state.batches.get((id, matched.id))
+    explain_lines(edit matched.lines, stored)
+  }
+}
+
+fn explain_lines(edit lines: List<Line>, stored: Batch?) {
+  claim lines == (old lines).map(line => Line {
+    ..line,
+    explanation: explanation_for(line.allocation, stored),
+  })
+
+  for edit line in lines { line.explanation = explanation_for(line.allocation, stored) }
+}
+
+// An explanation lapses if its shortage grows or shrinks, since the clerk vouched for one quantity.
+fn explanation_for(allocation: Allocation, stored: Batch?) -> Explanation? {
+  offered = try (try stored).explanations.get(allocation.need.part)
+  if offered.quantity == allocation.short { offered } else { none }
+}
+
+spec fn explained(matched: MatchedBatch, state: State, id: ShipmentId) -> MatchedBatch {
+  stored = state.batches.row((id, matched.id))
+  MatchedBatch {
+    ..matched,
+    lines: matched.lines.map(line => Line {
+      ..line,
+      explanation: explanation_for(line.allocation, stored),
+    }),
+  }
+}
+
+proof fn same_draws(batches: [MatchedBatch], drawn: [MatchedBatch], state: State, id: ShipmentId) {
+  require batches == drawn.map(matched => explained(matched, state, id))
+  claim allocations_of(batches) == allocations_of(drawn)
+  claim every i in 0..batches.size {
+    batches[i].lines.map(line => line.allocation.need)
+      == drawn[i].lines.map(line => line.allocation.need)
+  }
 }
 
 // Declared scrap is still drawn if a corrected recipe no longer has its part.
