@@ -1,16 +1,42 @@
 // The commands that take a shipment from a draft, through its shortages, to being ready to seal.
+import ./guarantees { is_explained }
 import ./rejection { Rejection }
 import ./replies { Reply }
 import ./shipments { Batch, BatchId, Explanation, Shipment }
 import ./state { State }
 import ./values { Part, ShipmentId }
-import ./worksheets { Line }
+import ./worksheets { Line, has_same_drafts, offers }
 
 // Matching reserves nothing, so an abandoned shipment never holds up another.
 pub fn match_shipment(edit state: State, id: ShipmentId) -> Reply {
+  // What a match records doesn't change the figures.
+  claim if succeeds { worksheets.work_out(state, id) never fails }
+  claim if succeeds and worksheets.work_out(state, id) returns again {
+    worksheets.work_out(old state, id) returns shown and again == shown
+  }
+
+  // It's ready just if nothing is unexplained, and its code is for the rows that are shown.
+  claim if succeeds {
+    worksheets.work_out(old state, id) returns shown
+      and result.rows == replies.worksheet_rows(shown)
+      and if is_explained(shown) {
+        state.shipments.row(id)?.stage == some(:ready)
+          and result.summary == "ready code={replies.review_code(result.rows)}"
+      } else {
+        state.shipments.row(id)?.stage == some(:resolving)
+      }
+  }
+
   shipment = state.shipment_for(:match_parts, id)
   worksheet = worksheets.work_out(state, id)
-  for matched in worksheet.batches {
+  for done, matched in worksheet.batches {
+    invariant identical(state, State { ..old state, batches: state.batches })
+    invariant has_same_drafts(state, old state, id)
+    invariant every i in 0..done {
+      state.batches.row((id, worksheet.batches[i].id)) is some(recorded)
+        and offers(recorded, worksheet.batches[i].lines)
+    }
+
     var batch = state.batch(id, matched.id)
     record_shortages(edit batch, matched.lines)
     state.batches.put((id, matched.id), batch)
@@ -18,11 +44,15 @@ pub fn match_shipment(edit state: State, id: ShipmentId) -> Reply {
 
   rows = replies.worksheet_rows(worksheet)
   unexplained = worksheet.count_unexplained()
+  state.shipments.put(id, Shipment {
+    ..shipment,
+    stage: if unexplained > 0 { :resolving } else { :ready },
+  })
+
+  proof worksheets.works_out_the_same(state, old state, id, worksheet)
   if unexplained > 0 {
-    state.shipments.put(id, Shipment { ..shipment, stage: :resolving })
     Reply { rows, summary: "resolving unexplained={unexplained}" }
   } else {
-    state.shipments.put(id, Shipment { ..shipment, stage: :ready })
     code = replies.review_code(rows)
     Reply { rows, summary: "ready code={code}" }
   }
@@ -30,9 +60,23 @@ pub fn match_shipment(edit state: State, id: ShipmentId) -> Reply {
 
 // This also forgets the explanations that have lapsed.
 fn record_shortages(edit batch: Batch, lines: [Line]) {
+  proved require every j in 0..lines.size {
+    every i in 0..j {
+      lines[i].allocation.need.part != lines[j].allocation.need.part
+    }
+  }
+
+  claim offers(batch, lines)
+  claim batch.units == old batch.units and identical(batch.scrap, old batch.scrap)
+
   batch.shortages.clear()
   batch.explanations.clear()
-  for line in lines {
+  for done, line in lines {
+    invariant offers(batch, lines[..done])
+    invariant every i in done..lines.size {
+      not batch.explanations.has(lines[i].allocation.need.part)
+    }
+
     part = line.allocation.need.part
     if line.allocation.short > 0 { batch.shortages[part] = line.allocation.short }
     if line.explanation is some(explanation) { batch.explanations[part] = explanation }

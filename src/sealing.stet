@@ -2,6 +2,7 @@
 import ./declarations { Declaration }
 import ./guarantees { allocations_of, are_charged, are_drawn_in_turn, fit, is_explained, seals }
 import ./listings { WarningDays }
+import ./matching
 import ./rejection { Rejection }
 import ./replies { Reply }
 import ./shipments { Shipment }
@@ -23,11 +24,13 @@ pub fn seal(
 
   claim if succeeds { seals(before, state, id) }
 
-  // **Only what was reviewed.** The declaration's figures are ones that have the clerk's code.
+  // **Only what was reviewed.** The declaration's figures are current, and have the clerk's code.
   claim if succeeds {
     before.shipments.row(id)?.stage == some(:ready)
       and state.declarations.row(id) is some(declaration)
-      and code_of(declaration.worksheet) == code
+      and worksheets.work_out(before, id) returns current
+      and declaration.worksheet == current
+      and code_of(current) == code
       and declaration.sealed_by == clerk
   }
 
@@ -52,6 +55,32 @@ pub fn seal(
   state.shipments.put(id, Shipment { ..shipment, stage: :sealed })
   state.remove_batches(id)  // The declaration has them now.
   Reply { rows, summary: "sealed" }
+}
+
+// **A reviewed shipment is accepted.** If a match leaves a shipment ready, and nothing changes in
+// between, then its code seals it, with the rows that were shown. The server never calls this,
+// which is here to be proved.
+pub fn accepts_what_was_reviewed(
+  edit state: State,
+  id: ShipmentId,
+  clerk: Str,
+  now: Moment,
+  warning_days: WarningDays,
+) -> ProofOnly<Bool> fails nothing {
+  claim result
+
+  shown = matching.match_shipment(edit state, id) catch _ { return proof_only(true) }
+  if state.shipments.get(id)?.stage != some(:ready) { return proof_only(true) }
+
+  current = worksheets.work_out(state, id) catch _ { return proof_only(false) }
+  prove is_explained(current)
+  code = replies.review_code(shown.rows)
+  if replies.worksheet_rows(current) != shown.rows or code_of(current) != code {
+    return proof_only(false)
+  }
+
+  _ = seal(edit state, id, code, clerk, now, warning_days) catch _ { return proof_only(false) }
+  proof_only(state.declarations.row(id) is some(declaration) and declaration.worksheet == current)
 }
 
 fn code_of(worksheet: Worksheet) -> Text { replies.review_code(replies.worksheet_rows(worksheet)) }

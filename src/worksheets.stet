@@ -1,4 +1,6 @@
 // Works out where a shipment's parts come from. Nothing here changes the stored entries.
+part reworking
+
 import time { Date }
 import ./guarantees {
   allocations_of, are_drawn_in_turn, are_needs_of, can_be_expanded, fit, expands, has_recipe,
@@ -36,6 +38,18 @@ pub fn work_out(state: State, id: ShipmentId, size_limit: Int = max_size) -> Wor
 
   // Only a limit stops a shipment whose batches all have recipes from being worked out.
   claim if can_be_expanded(state, id) { succeeds or fails Rejection { code: :limit, .. } }
+
+  // The worksheet depends on nothing else, which reworking.stet relies on.
+  claim if state.shipments.row(id) is some(shipment) {
+    listed = drafted_batches(state, id)
+    if draw_parts(
+      state.entries, state.recipes, id, shipment.export_date, listed, size_limit,
+    ) returns unexplained {
+      succeeds and result.batches == unexplained.map(matched => explained(matched, state, id))
+    } else {
+      fails
+    }
+  }
 
   export_date = state.shipment(id).export_date
   drafted = drafted_batches(state, id)
@@ -208,5 +222,7 @@ fn need_for(id: BatchId, batch: Batch, part: Part, each: Quantity) -> Need {
 }
 
 pub fn Worksheet.count_unexplained(self) -> Int {
+  claim (result > 0) == not guarantees.is_explained(self)
+
   @batches.sum(batch => batch.lines.count(line => not line.is_settled()))
 }
