@@ -19,6 +19,21 @@ pub spec fn is_explained(worksheet: Worksheet) -> Bool {
   }
 }
 
+// A line has an explanation just if a clerk gave one for its batch, its part and its shortage.
+pub spec fn has_clerks_explanations(worksheet: Worksheet, state: State) -> Bool {
+  every matched in worksheet.batches {
+    state.batches.row((worksheet.shipment, matched.id)) is some(batch)
+      and every line in matched.lines {
+        given = batch.explanations.get(line.allocation.need.part)
+        if given?.quantity == some(line.allocation.short) {
+          line.explanation == given
+        } else {
+          line.explanation is none
+        }
+      }
+  }
+}
+
 // ## Rule 4: nothing is left out
 
 // The worksheet has each of the shipment's batches once, earliest build first, and no others.
@@ -159,6 +174,7 @@ pub spec fn seals(before: State, after: State, id: ShipmentId) -> Bool {
     and after.declarations.row(id) is some(declaration)
     and declaration.worksheet.shipment == id
     and is_complete(declaration.worksheet, before)
+    and has_clerks_explanations(declaration.worksheet, before)
     and are_drawn_in_turn(
       allocations_of(declaration.worksheet.batches),
       before.entries,

@@ -3,8 +3,8 @@ part reworking
 
 import time { Date }
 import ./guarantees {
-  allocations_of, are_drawn_in_turn, are_needs_of, can_be_expanded, fit, expands, has_recipe,
-  is_complete,
+  allocations_of, are_drawn_in_turn, are_needs_of, can_be_expanded, expands, fit,
+  has_clerks_explanations, has_recipe, is_complete,
 }
 import ./recipes { Recipe, Recipes }
 import ./rejection { Rejection }
@@ -31,6 +31,7 @@ pub fn Line.is_settled(self) -> Bool {
 
 pub fn work_out(state: State, id: ShipmentId, size_limit: Int = max_size) -> Worksheet {
   claim if succeeds { result.shipment == id and is_complete(result, state) }
+  claim if succeeds { has_clerks_explanations(result, state) }
   claim if succeeds {
     are_drawn_in_turn(allocations_of(result.batches), state.entries, result.export_date)
       and fit(allocations_of(result.batches), state.entries)
