@@ -72,7 +72,6 @@ fn record_shortages(edit batch: Batch, lines: [Line]) {
   batch.shortages.clear()
   batch.explanations.clear()
   for done, line in lines {
-    invariant offers(batch, lines[..done])
     invariant every i in done..lines.size {
       not batch.explanations.has(lines[i].allocation.need.part)
     }

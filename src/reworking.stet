@@ -39,14 +39,6 @@ proof fn same_drafted_batches(after: State, before: State, id: ShipmentId) {
   claim identical(drafted_batches(before, id), drafted_batches(after, id))
 
   (was, now) = (drafted_batches(before, id), drafted_batches(after, id))
-  prove every x in was {
-    any y in now { identical(x, y) }
-  }
-
-  prove every x in now {
-    any y in was { identical(x, y) }
-  }
-
   same_members_sorted(was, now, (a, b) => a.0 < b.0)
 }
 

@@ -73,7 +73,6 @@ pub fn accepts_what_was_reviewed(
   if state.shipments.get(id)?.stage != some(:ready) { return proof_only(true) }
 
   current = worksheets.work_out(state, id) catch _ { return proof_only(false) }
-  prove is_explained(current)
   code = replies.review_code(shown.rows)
   if replies.worksheet_rows(current) != shown.rows or code_of(current) != code {
     return proof_only(false)

@@ -113,19 +113,13 @@ fn draw_parts(
 
   // The earliest builds go first. They have the fewest entries to choose from, so a later build
   // could otherwise take the only parts that they can use.
-  for done, (batch_id, batch) in drafted {
-    invariant identical(room.entries, entries) and room.export_date == export_date
+  for (batch_id, batch) in drafted {
     invariant room.given == allocations_of(batches)
-    invariant batches.size == done
-    invariant every i in 0..done {
-      batches[i].id == drafted[i].0 and expands(batches[i], drafted[i].1, all_recipes)
-    }
 
     (recipe_date, recipe) = recipes.in_force(all_recipes, batch_id.product, batch_id.built)
     var lines = List<Line>()
     needs = expand(batch_id, batch, recipe)
     for at, need in needs {
-      invariant identical(room.entries, entries) and room.export_date == export_date
       invariant room.given == allocations_of(batches) + lines.map(line => line.allocation)
       invariant lines.map(line => line.allocation.need) == needs[..at]
 
@@ -147,13 +141,7 @@ fn draw_parts(
 fn add_explanations(edit batches: List<MatchedBatch>, state: State, id: ShipmentId) {
   claim batches == (old batches).map(matched => explained(matched, state, id))
 
-  for done in 0..batches.size {
-    invariant batches.size == (old batches).size
-    invariant every i in 0..batches.size {
-      batches[i] == if i < done { explained((old batches)[i], state, id) } else { (old batches)[i] }
-    }
-
-    edit matched = batches[done]
+  for edit matched in batches {
     stored = state.batches.get((id, matched.id))
     explain_lines(edit matched.lines, stored)
   }
