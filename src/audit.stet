@@ -59,12 +59,6 @@ pub fn arrivals_are_fixed(before: State, after: State) -> Bool {
   })
 }
 
-pub fn names_match(before: State, after: State) -> Bool {
-  after.entries.all_changes(before.entries, (id, old_entry, new_entry) => {
-    new_entry is none or new_entry?.id == (old_entry?.id else id)
-  })
-}
-
 pub fn sealed_shipments_are_fixed(before: State, after: State) -> Bool {
   after.declarations.all_old_rows(before.declarations, _ => false)
     and after.shipments.all_old_rows(before.shipments, shipment => shipment.stage is not :sealed)

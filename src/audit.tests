@@ -76,13 +76,6 @@ test "what arrived can't be rewritten" {
   expect broken_rule(before, after) == "what arrived never changes"
 }
 
-test "an entry can't be stored under another's name" {
-  (before, _) = around_a_seal()
-  var after = copy before
-  after.entries.put("E3", first_entry())
-  expect broken_rule(before, after) == "an entry is stored under its own name"
-}
-
 test "a sealed shipment can't be reopened, or lose its declaration" {
   (_, before) = around_a_seal()
   var after = copy before

@@ -2,7 +2,7 @@
 // refused, so a command doesn't have to undo its earlier edits.
 import ./drafts
 import ./entries { NewEntry }
-import ./guarantees { charges_nothing, seals, stages_agree }
+import ./guarantees { charges_nothing, names_agree, seals, stages_agree }
 import ./listings { WarningDays }
 import ./matching
 import ./protocol { Command }
@@ -28,6 +28,7 @@ pub fn run(
     }
   }
 
+  claim if succeeds and names_agree(old state) { names_agree(state) }
   claim if succeeds and stages_agree(old state) { stages_agree(state) }
 
   match command {

@@ -204,6 +204,8 @@ pub spec fn charges_nothing(before: State, after: State) -> Bool {
   }
 }
 
+// ## What's true of a new server, and stays true after every change
+
 // Each entry's figures are the sums of all that the declarations have ever drawn on it.
 pub spec fn books_agree(state: State) -> Bool {
   every id: EntryId {
@@ -215,6 +217,13 @@ pub spec fn books_agree(state: State) -> Bool {
   }
 }
 
+// Each entry is stored under its own name, which is how a draw refers to it.
+pub spec fn names_agree(state: State) -> Bool {
+  every id: EntryId {
+    if state.entries.row(id) is some(entry) { entry.id == id }
+  }
+}
+
 // A shipment is sealed just if it has a declaration, which can't have an unexplained shortage.
 pub spec fn stages_agree(state: State) -> Bool {
   every id: ShipmentId {
@@ -222,4 +231,6 @@ pub spec fn stages_agree(state: State) -> Bool {
   }
 }
 
-pub proof fn new_state_agrees() { claim books_agree(State {}) and stages_agree(State {}) }
+pub proof fn new_state_agrees() {
+  claim books_agree(State {}) and names_agree(State {}) and stages_agree(State {})
+}

@@ -5,7 +5,7 @@ import server/store
 import ./audit
 import ./declarations { Declaration }
 import ./entries { Entry }
-import ./guarantees { books_agree, charges_nothing, seals, stages_agree }
+import ./guarantees { books_agree, charges_nothing, names_agree, seals, stages_agree }
 import ./recipes { Recipes }
 import ./rejection { Rejection }
 import ./shipments { Action, Batch, BatchId, Shipment }
@@ -55,10 +55,6 @@ pub State is saved_state.Stored {
       tx.keeps_rule("what arrived never changes", audit.arrivals_are_fixed(before, after))
     proved require kept_arrivals
 
-    kept_names =
-      tx.keeps_rule("an entry is stored under its own name", audit.names_match(before, after))
-    proved require kept_names
-
     tx.guard_rule("entries are charged just what is declared", audit.charges_match(before, after))
     tx.guard_rule("draws are on eligible entries", audit.draws_are_eligible(before, after))
 
@@ -67,6 +63,7 @@ pub State is saved_state.Stored {
       proved require charges_nothing(before, after)
         or any id: ShipmentId { seals(before, after, id) }
       proved require if books_agree(before) { books_agree(after) }
+      proved require if names_agree(before) { names_agree(after) }
       proved require if stages_agree(before) { stages_agree(after) }
     }
   }
@@ -102,7 +99,7 @@ pub fn open_entries(entries: Entries, part: Part) -> List<Entry> {
       every i in 0..j { (open[i].date, open[i].id) < (open[j].date, open[j].id) }
     }
 
-    // A proof can't learn either of these from the store.
+    // The claims rely on these. The first is `names_agree`, and the second is the store's job.
     if entry.id != id { panic("an entry is stored under its own name") }
     if open.last() is some(last) and not last.is_older_than(entry) {
       panic("the index has each entry once, in order")
