@@ -44,7 +44,10 @@ pub spec fn is_complete(worksheet: Worksheet, state: State) -> Bool {
   }
 
   is_in_order = every j in 0..batches.size {
-    every i in 0..j { batches[i].id < batches[j].id }
+    every i in 0..j {
+      (earlier, later) = (batches[i].id, batches[j].id)
+      (earlier.built, earlier.product) < (later.built, later.product)
+    }
   }
 
   are_expanded = every matched in batches {
