@@ -77,13 +77,30 @@ To resolve a shortage, `IMPORT` the entry that was missing, `REVISE` the draft o
 Names have up to 40 letters, digits and `- _ . /`, and case is ignored. Quantities are exact, with up to six decimals, and go up to 10^12. A batch can have 10^9 units, a note 200 bytes, a line 64 KB, a recipe 500 parts, and a shipment 500 batches and 100,000 `NEED` and `DRAW` rows. Sealing one that large takes about 500 MB, and holds up other clerks for a second or two.
 
 ## What's proved
-- Every entry's exported, scrapped and remaining quantities add up to what arrived.
-- No draw is from an entry dated after its batch was built, past its deadline or for another part.
-- A batch's need for a part is its units times the quantity for one, plus its scrap. The draws and the shortage add up to exactly that need.
-- A need is drawn from the oldest eligible entries first, and is short only when they're all used up. Fetching the part's entries for this is only tested.
-- No declaration has a shortage without an explanation for just that quantity.
-- The recipe found for a day is the latest to have taken effect by then. That each batch asks for its own day's recipe, and gets a need for every part in it, is only tested.
+These are proved of every change to the stored data, including any command that's added later. src/guarantees.stet has the exact words.
+- Every entry's exported, scrapped and remaining quantities add up to what arrived. Its part, its dates and what arrived are never edited.
+- A seal charges each stored entry just what its declaration draws on it, and nothing else charges or refunds one. So an entry's figures are always the sums of the declarations, and one that has been drawn on can't be voided.
+- A declaration has each of its shipment's batches once, expanded by the recipe in force on that batch's build day. Each part of that recipe, and each that was scrapped, has exactly one need: the units times the quantity for one, plus the scrap. The draws and the shortage add up to exactly that need.
+- No draw is from an entry dated after its batch was built, past its deadline on the export date or for another part.
+- Batches draw from one stock, earliest build first. A need takes the oldest of all the stored eligible entries first, and by name within a day. It's short only when they're all used up.
+- No shipment is sealed with a shortage, unless the explanation that's stored for that batch and part is for just that quantity.
+- A declaration never changes, and nor does its shipment's stage or export date.
 
-**Checked on every change,** which isn't saved if a check fails: the stored entries are charged just what the new declaration draws, each of those was eligible, what arrived is never rewritten, and a sealed shipment never changes.
+These are proved of `MATCH` and `SEAL`:
+- A match draws by the same rules, and leaves the shipment ready just if every shortage is explained.
+- A seal is accepted just if the shipment is ready, its figures can still be worked out, and they have the quoted code and no unexplained shortage.
+- If a match leaves a shipment ready and nothing changes in between, its code seals it, with the figures that were shown.
+- If a shipment has batches and each has a recipe, only a limit stops its figures from being worked out.
 
-**Only tested:** everything else, including sign-in, the stages, the review code, the deadline list, the text of replies, clerks acting at the same time, and surviving crashes and disk faults. Matching and sealing are also compared with a model that draws one piece at a time.
+**Where the proofs stop.**
+- They begin with a parsed request and the stored rows, and end before a reply's text. They take the store's word for what its tables do, and don't rule out a panic or running out of memory.
+- That an accepted seal then passes the checks below, and is saved, is only tested.
+- That different figures have different codes is only tested. A code is 64 bits of the SHA-256 of the rows, which catches a changed figure, but wouldn't stop a clerk who spent hours computing two notes with the same code.
+- That the limits refuse only what's over them is only tested, and so is that a batch's products draw before its scrap.
+- The sums of the declarations are proved to hold from an empty store onward. Nothing adds them up again at a restart.
+
+**Checked as it runs.** A change isn't saved if one of these fails.
+- Fetching a part's entries checks that the store's index gave each one once, under its own name. The proofs about drawing rely on that.
+- Every change is also checked against the rules on charges, eligibility, arrivals and sealed shipments, by code that shares no arithmetic with sealing.
+
+**Only tested:** everything else, including sign-in, parsing, that a draft's commands and `EXPLAIN` store what was typed, the other stages, the deadline list, the text of replies, clerks acting at the same time, and surviving crashes and disk faults. Every row of a match and a seal is also compared with a model that draws one piece at a time. It has fractions, varied recipes and three open shipments, which are revised, canceled and explained again while entries come and go.
