@@ -132,6 +132,31 @@ test "a seal is refused if only the units, the recipe's date or an entry's name 
   expect send(edit state, seal_s1).starts_with("ERR changed")
 }
 
+// A search found these two notes, with which the rows' digests begin with the same 64 bits.
+test "a seal is refused if another clerk has swapped in figures that were made to fit its code" {
+  reviewed = [
+    "IMPORT E1 BOLT 35 2026-01-10 2027-07-10",
+    "RECIPE LAMP 2026-01-01 BOLT 4",
+    "OPEN S1 2026-06-01",
+    "BATCH S1 LAMP 2026-03-01 10",
+    "MATCH S1",
+    "EXPLAIN S1 LAMP 2026-03-01 BOLT 5 domestic invoice 10e07614fcdc0488",
+  ]
+  swapped = [
+    "REVISE S1",
+    "BATCH S1 LAMP 2026-03-01 1000",
+    "MATCH S1",
+    "EXPLAIN S1 LAMP 2026-03-01 BOLT 3965 domestic invoice e3f687f86264137d",
+    "MATCH S1",
+  ]
+
+  var state = State {}
+  send_all(edit state, reviewed, clerk: "luis")
+  seal_s1 = review(edit state, "S1")
+  send_all(edit state, swapped, clerk: "luis")
+  expect send(edit state, seal_s1).starts_with("ERR changed")
+}
+
 test "a change that doesn't touch the figures doesn't hold up a seal" {
   var state = two_shipments()
   seal_s1 = review(edit state, "S1")
