@@ -2,7 +2,7 @@
 // refused, so a command doesn't have to undo its earlier edits.
 import ./drafts
 import ./entries { NewEntry }
-import ./guarantees { charges_nothing, names_agree, seals, stages_agree }
+import ./guarantees { charges_nothing, names_agree, seals, stages_agree, was_reviewed }
 import ./listings { WarningDays }
 import ./matching
 import ./protocol { Command }
@@ -26,6 +26,10 @@ pub fn run(
     } else {
       charges_nothing(old state, state)
     }
+  }
+
+  claim if succeeds and command is :seal(id, code) {
+    state.declarations.row(id) is some(declaration) and was_reviewed(declaration, clerk, code)
   }
 
   claim if succeeds and names_agree(old state) { names_agree(state) }

@@ -1,7 +1,11 @@
 // The rules in NOTES.md, as the claims state them. Nothing here runs, and none of it calls the code
 // that it judges.
+import codec
+import sha256
 import time { Date }
+import ./declarations { Declaration }
 import ./recipes { Recipe, Recipes }
+import ./replies
 import ./shipments { Batch, BatchId }
 import ./state { Entries, State }
 import ./stock { Allocation, Need, exported_by, may_supply, scrapped_by }
@@ -205,6 +209,18 @@ pub spec fn charges_nothing(before: State, after: State) -> Bool {
     (now?.exported else 0) == (was?.exported else 0)
       and (now?.scrapped else 0) == (was?.scrapped else 0)
   }
+}
+
+// ## Rule 7: a clerk seals only what they reviewed
+
+// The signer's code gives the whole SHA-256 of the rows. Clerks choose some of that text, so with
+// only a part of the digest, they could search for two sets of figures that share a code. That the
+// rows show every figure is only tested.
+pub spec fn was_reviewed(declaration: Declaration, clerk: Str, code: Str) -> Bool {
+  rows = replies.worksheet_rows(declaration.worksheet)
+  declaration.sealed_by == clerk
+    and codec.from_hex(code) is some(digest)
+    and digest[..] == sha256.sha256(rows.join("\n"))[..]
 }
 
 // ## What's true of a new server, and stays true after every change
