@@ -37,8 +37,8 @@ Connect with a line client, such as `nc 127.0.0.1 9000`, and type the lines mark
     OK resolving
     > MATCH S1
     …
-    OK ready code=80c957d21df1ee84
-    > SEAL S1 80c957d21df1ee84
+    OK ready code=80c957d21df1ee84cae1bc1e1b4798564cdeb90fb0d4286283d1f7f1d2cbe638
+    > SEAL S1 80c957d21df1ee84cae1bc1e1b4798564cdeb90fb0d4286283d1f7f1d2cbe638
     DECLARATION S1 sealed=… by=ana
     …
     EXPLAINED LAMP 2026-03-01 BOLT 5 cause=domestic by=ana note=invoice 118
@@ -89,13 +89,14 @@ These are proved of every change to the stored data, including any command that'
 These are proved of `MATCH` and `SEAL`:
 - A match draws by the same rules, and leaves the shipment ready just if every shortage is explained.
 - A seal is accepted just if the shipment is ready, its figures can still be worked out, and they have the quoted code and no unexplained shortage.
+- A declaration is signed by the clerk who sealed it, and the code that they quoted is the whole SHA-256 of its figures' rows.
 - If a match leaves a shipment ready and nothing changes in between, its code seals it, with the figures that were shown.
 - If a shipment has batches and each has a recipe, only a limit stops its figures from being worked out.
 
 **Where the proofs stop.**
 - They begin with a parsed request and the stored rows, and end before a reply's text. They take the store's word for what its tables do, and don't rule out a panic or running out of memory.
 - That an accepted seal then passes the checks below, and is saved, is only tested.
-- That different figures have different codes is only tested. A code is 64 bits of the SHA-256 of the rows, which catches a changed figure, but wouldn't stop a clerk who spent hours computing two notes with the same code.
+- That the rows show every figure is only tested, and SHA-256 is trusted to give different rows different codes.
 - That the limits refuse only what's over them is only tested, and so is that a batch's products draw before its scrap.
 - The sums of the declarations are proved to hold from an empty store onward. Nothing adds them up again at a restart.
 

@@ -56,8 +56,8 @@ pub fn worksheet_rows(worksheet: Worksheet) -> List<Text> {
   rows
 }
 
-// A short digest of a worksheet's rows. A clerk quotes it to say which figures they mean to seal.
-pub fn review_code(rows: [Text]) -> Text { codec.hex(sha256.sha256(rows.join("\n"))[..8]) }
+// The digest of a worksheet's rows. A clerk quotes it to say which figures they mean to seal.
+pub fn review_code(rows: [Text]) -> Text { codec.hex(sha256.sha256(rows.join("\n"))) }
 
 pub fn declaration_rows(declaration: Declaration) -> List<Text> {
   signature = "sealed={declaration.sealed_at} by={declaration.sealed_by}"
