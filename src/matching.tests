@@ -131,6 +131,14 @@ test "an explanation has to be for a shortage that was found, and for all of it"
   }
 }
 
+test "a note that's only a no-break space doesn't explain a shortage" {
+  var state = short_of_bolts()
+  send_all(edit state, ["MATCH S1"])
+  expect send(edit state, "EXPLAIN S1 LAMP 2026-03-01 BOLT 7 other \u{a0}")
+    .starts_with("ERR syntax")
+  expect last_line(send(edit state, "MATCH S1")) == "OK resolving unexplained=1"
+}
+
 test "an explanation outlasts a revision that leaves its shortage as it was" {
   var state = short_of_bolts()
   send_all(edit state, ["MATCH S1", explain_bolts, "REVISE S1", "BATCH S1 LAMP 2026-04-01 1"])
