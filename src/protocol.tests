@@ -1,3 +1,5 @@
+import unicode
+
 test "a quantity is a plain decimal above zero, and is never rounded" {
   good = each("1", "0.000001", "1000000000000", "2.5000000")
   expect parse("IMPORT E1 BOLT {good} 2026-01-10 2027-07-10") is :command(_)
@@ -16,6 +18,25 @@ test "a missing, extra or malformed argument is refused" {
     "IMPORT E1 BOLT 5 2026-02-30 2027-07-10",
   )
   expect parse(line) fails Rejection { code: :syntax, .. }
+}
+
+fn explain_with(note: Str) -> Request { parse("EXPLAIN S1 LAMP 2026-03-01 BOLT 7 other {note}") }
+
+test "a note is refused if Unicode says that none of it can be seen" {
+  property = each("White_Space", "Default_Ignorable_Code_Point")
+  ranges = unicode.property_ranges(property) else panic("it's a Unicode property")
+  for range in ranges.chunks(2) {
+    for code in range[0]..=range[1] {
+      blank = Char(u32(code))
+      expect explain_with("{blank}") fails Rejection { code: :syntax, .. }
+      expect explain_with("{blank} \u{200b}\u{a0}") fails Rejection { code: :syntax, .. }
+    }
+  }
+}
+
+test "a note with anything to see is kept as it was typed" {
+  typed = each("7", "-", "Peña", "发票", "factura\u{a0}118", "\u{feff}x\u{a0}")
+  expect explain_with(typed) is :command(:explain(_, _, _, _, _, note)) and note == typed
 }
 
 test "no line makes the parser panic" (line: List<u8>) {
