@@ -24,6 +24,7 @@
 - A batch needs a recipe in force on its build day, and can't be built after the export date. Dates are as the clerk supplies them, and aren't compared with today's.
 - A recipe for the same product and date replaces the earlier one, for every shipment that isn't sealed. Recipes can't be removed.
 - Scrap has to be of a part in the batch's recipe. Once declared, it's drawn even if a corrected recipe drops that part.
+- An explanation needs a note, which can't be only spaces or invisible characters.
 - An explanation covers a whole shortage. It lapses at the first match that finds a different quantity short.
 - Explaining a shortage of a ready shipment again replaces the explanation, and takes the shipment back to resolving.
 - A shipment with no batches can't be matched.

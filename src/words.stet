@@ -1,5 +1,6 @@
 // Reads the arguments of a request, one word at a time.
 import time { Date }
+import unicode
 import ./rejection { Rejection }
 import ./shipments { Cause }
 import ./values { Amount, EntryId, Note, Part, Product, Quantity, ShipmentId, Units }
@@ -63,8 +64,13 @@ pub fn Words.code(edit self) -> Text {
   @next().lower_ascii()
 }
 
-// A note is the rest of the line.
+// A note is the rest of the line. A blank one is refused here and not by its type, since a stored
+// declaration that has one must still be readable.
 pub fn Words.note(edit self) -> Note {
+  if @rest.char_list().all(c => c.is_space() or unicode.is_default_ignorable(c)) {
+    fail expected("a note that says where the parts came from")
+  }
+
   Note.of(replace(edit @rest, ""))
     else fail expected("a note of up to {values.max_note_size} bytes, with no control characters")
 }
