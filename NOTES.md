@@ -5,6 +5,9 @@
 - **How near is "nearing"?** We take 30 days from the shipment's export date, and the operator can change that number.
 - **What explains a shortage?** We take a clerk's statement of where that exact quantity came from. It's printed on the declaration, and draws on no entry.
 - **Can a part have a recipe of its own?** We assume not. A recipe lists imported parts directly, so subassemblies have to be flattened first.
+- **How is an entry corrected or closed once it's been drawn on?** We offer no way. A mistyped quantity or an extended deadline can't be changed, and an overdue remainder stays on the deadline list for good, ahead of the nearing entries.
+- **Should an earlier build in another shipment have first call on old entries?** We assume not. Sealing a later build first can take the only entry that the earlier one could use, which leaves it short though there was enough for both.
+- **Is scrap declared once for a day's build, or for each shipment?** We take it for each shipment. If one build is split over two and both declare its scrap, it's drawn twice with no warning.
 
 ## Rules that must always hold
 1. For every import entry, what was exported, what was scrapped and what remains add up to exactly what arrived.

@@ -67,7 +67,7 @@ The first line has to be `LOGIN token`, or the client gets `ERR login` and is di
 | `EXPLAIN shipment product built part quantity cause note` | Accounts for a shortage. The cause is `domestic`, `duty_paid` or `other` |
 | `REVISE shipment` | Goes back to a draft |
 | `CANCEL shipment` | Deletes a shipment that isn't sealed |
-| `SEAL shipment code` | Charges the entries, if the figures are still those that had this code. Replies with the **sealed** declaration, and then the `OVERDUE` and `NEARING` entries |
+| `SEAL shipment code` | Charges the entries, if the figures are still those that had this code. Replies with the **sealed** declaration, and then the `OVERDUE` and `NEARING` entries, as the first page of `DEADLINES` |
 | `SHOW shipment` | Shows its batches and shortages, or its declaration |
 | `ENTRY entry`, `PARTS product date` | Show an entry, or the recipe in force |
 | `ENTRIES`, `STOCK part`, `DEADLINES date`, `SHIPMENTS` | List 1,000 rows at a time. If there are more, a `MORE` row has the request to send next |
@@ -95,7 +95,7 @@ These are proved of `MATCH` and `SEAL`:
 
 **Where the proofs stop.**
 - They begin with a parsed request and the stored rows, and end before a reply's text. They take the store's word for what its tables do, and don't rule out a panic or running out of memory.
-- That an accepted seal then passes the checks below, and is saved, is only tested.
+- That a `MATCH` or `SEAL` request reaches its proved code, and that an accepted seal then passes the checks below and is saved, is only tested.
 - That the rows show every figure is only tested, and SHA-256 is trusted to give different rows different codes.
 - That the limits refuse only what's over them is only tested, and so is that a batch's products draw before its scrap.
 - The sums of the declarations are proved to hold from an empty store onward. Nothing adds them up again at a restart.
