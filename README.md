@@ -49,7 +49,7 @@ Connect with a line client, such as `nc 127.0.0.1 9000`, and type the lines mark
     OK sealed
 
 ## The protocol
-A request is one line of UTF-8. Its reply is any number of rows, and then a line that begins with `OK`, or with `ERR` and a code from src/rejection.stet. A refused request changes nothing, except that after `ERR unsure` or no reply, it may have been saved. It's safe to send it again, and `SHOW` has the declaration if a seal went through.
+A request is one line of UTF-8. Its reply is any number of rows, and then a line that begins with `OK`, or with `ERR` and a code from src/rejection.stet. A refused request changes nothing, except that after `ERR unsure` or no reply, it may have been saved, or be about to be. It's safe to send it again, and after that `SHOW` has the declaration if a seal went through.
 
 The first line has to be `LOGIN token`, or the client gets `ERR login` and is disconnected. `ERR busy` means try again later, and `QUIT` ends the session.
 

@@ -229,6 +229,20 @@ test "a shortage and its explanation survive a power failure, and so does the de
   })
 }
 
+test "a seal that's still being saved when its clerk reconnects isn't charged again" {
+  with_stocked_server(() => {
+    seal = prepare_shipment("ana", "S1")
+    set_disk_fault(:slow(2s))
+    expect write_bytes("ana", "{seal}\n", 100ms).bytes().is_empty()
+
+    reconnect("ana")
+    expect last_line(send("ana", "SHOW S1")) == "OK ready"
+    expect send("ana", seal).starts_with("ERR stage S1 is sealed")
+    expect last_line(send("ana", "SHOW S1")) == "OK sealed"
+    expect is_charged_once()
+  })
+}
+
 // This runs many times, each with a different fault inside `simulate`: a crash, a power loss, a
 // full disk or a failed sync, at each write and sync in turn.
 test "whatever fails, a seal happens whole or not at all, and a confirmed one is kept" {
@@ -236,6 +250,7 @@ test "whatever fails, a seal happens whole or not at all, and a confirmed one is
     seal = prepare_shipment("ana", "S1")
     reply = simulate(() => send("ana", seal))
 
+    scenarios.wait(10s)  // A seal whose connection was cut may still be on its way to the disk.
     reconnect("ana")
     shown = send("ana", "SHOW S1")
     if last_line(shown) == "OK sealed" {
