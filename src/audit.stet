@@ -1,12 +1,13 @@
 // Checks a change against the stored rows. It works from the draws themselves, and shares no
-// arithmetic with the code that matches and seals.
+// arithmetic with the code that matches, seals and clears.
+import ./clearances { Clearance }
 import ./declarations { Declaration }
 import ./state { State }
 import ./values { Amount, EntryId }
 
 data Charge { exported: Amount = 0, scrapped: Amount = 0 }
 
-// Entries are charged just what the new declarations draw.
+// Entries are charged just what the new declarations draw and the new clearances take.
 pub fn charges_match(before: State, after: State) -> Bool {
   var drawn = Map<EntryId, Charge>()
   for declaration in new_declarations(before, after) {
@@ -19,10 +20,25 @@ pub fn charges_match(before: State, after: State) -> Bool {
     }
   }
 
+  _ = after.clearances.all_changes(before.clearances, (_, was, now) => {
+    if was is none and now is some(clearance) { add_cleared(edit drawn, clearance) }
+    true
+  })
+
   drawn.all((id, charge) => charge_between(before, after, id) == charge)
     and after.entries.all_changes(before.entries, (id, _, _) => {
       drawn.has(id) or charge_between(before, after, id) == Charge {}
     })
+}
+
+fn add_cleared(edit charges: Map<EntryId, Charge>, clearance: Clearance) {
+  for id, quantity in clearance.quantities {
+    edit charge = charges.get_or_insert(id, Charge {})
+    match clearance.kind {
+      :returned | :transferred => charge.exported += quantity
+      :destroyed => charge.scrapped += quantity
+    }
+  }
 }
 
 // An entry that doesn't exist has been charged nothing.
@@ -62,6 +78,16 @@ pub fn arrivals_are_fixed(before: State, after: State) -> Bool {
 pub fn sealed_shipments_are_fixed(before: State, after: State) -> Bool {
   after.declarations.all_old_rows(before.declarations, _ => false)
     and after.shipments.all_old_rows(before.shipments, shipment => shipment.stage is not :sealed)
+}
+
+pub fn clearances_are_kept(before: State, after: State) -> Bool {
+  after.clearances.all_old_rows(before.clearances, _ => false)
+}
+
+pub fn cleared_entries_are_kept(before: State, after: State) -> Bool {
+  after.entries.all_changes(before.entries, (id, _, now) => {
+    now is not none or after.clearance_naming(id) is none
+  })
 }
 
 fn new_declarations(before: State, after: State) -> List<Declaration> {

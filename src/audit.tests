@@ -1,6 +1,7 @@
 // These tests break each of the store's rules on purpose, which the commands never do.
 import time { Date }
 import server/saved_state
+import ./clearances { Kind }
 import ./desk { review, send_all, state_after }
 import ./entries { Entry }
 import ./shipments { Shipment }
@@ -86,4 +87,41 @@ test "a sealed shipment can't be reopened, or lose its declaration" {
   }
 
   expect broken_rule(before, after) == "a sealed shipment never changes"
+}
+
+// Returns the State before and after a clearance of 10 of E1's bolts.
+fn around_a_clearance(kind: Str) -> (State, State) {
+  before = state_after(["IMPORT E1 BOLT 100 2026-01-10 2026-12-10"])
+  var after = copy before
+  send_all(edit after, ["CLEAR D1 {kind} 2026-06-01 E1 10"])
+  (before, after)
+}
+
+test "entries can't be charged more, less or otherwise than was cleared" {
+  (kind, other_kind) = (each(Kind.all), each(Kind.all))
+  (before, cleared) = around_a_clearance(kind.name)
+  var after = copy cleared
+  match each(0..4) {
+    0 => after.entries.put("E1", first_entry())
+    1 => _ = after.entries.update("E1", entry => entry.clear(other_kind, 1))
+    2 => after.clearances.remove("D1")
+    else => _ = after.clearances.update("D1", it => {
+      it.kind = if kind is :destroyed { :returned } else { :destroyed }
+    })
+  }
+
+  expect broken_rule(before, after) == "entries are charged just what is declared"
+}
+
+test "a clearance can't be rewritten or removed" {
+  (_, before) = around_a_clearance("returned")
+  var after = copy before
+  match each(0..4) {
+    0 => after.clearances.remove("D1")
+    1 => _ = after.clearances.update("D1", it => { it.kind = :transferred })
+    2 => _ = after.clearances.update("D1", it => { it.date = day(7) })
+    else => _ = after.clearances.update("D1", it => { it.clerk = "luis" })
+  }
+
+  expect broken_rule(before, after) == "a clearance's record stays"
 }

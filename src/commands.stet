@@ -1,5 +1,7 @@
 // The requests that write. Each one edits a copy of the State, which is discarded if the request is
 // refused, so a command doesn't have to undo its earlier edits.
+import ./clearances { Clearance }
+import ./clearing
 import ./drafts
 import ./entries { NewEntry }
 import ./guarantees { charges_nothing, names_agree, seals, stages_agree, was_reviewed }
@@ -54,6 +56,8 @@ pub fn run(
       matching.explain(edit state, id, batch, part, Explanation { quantity, cause, note, clerk })
     :revise(id) => matching.revise(edit state, id)
     :seal(id, code) => sealing.seal(edit state, id, code, clerk, now, warning_days)
+    :clear(document, kind, date, quantities) =>
+      clearing.clear(edit state, document, Clearance { kind, date, quantities, clerk })
   }
 }
 
@@ -65,6 +69,10 @@ fn add_entry(edit state: State, entry: NewEntry) -> Reply {
 
 fn void_entry(edit state: State, id: EntryId) -> Reply {
   entry = state.entry(id)
+  if state.clearance_naming(id) is some(document) {
+    fail Rejection(:drawn, "clearance {document} names {id}")
+  }
+
   if entry.remaining != entry.arrived { fail Rejection(:drawn, "a declaration draws on {id}") }
   state.entries.remove(id)
   Reply("voided")

@@ -38,6 +38,20 @@ pub fn state_after(lines: [Str]) -> State {
   state
 }
 
+// The parts, the recipe and the draft that the tests of clearances start from. S1 needs 40 bolts
+// and 13 of wire.
+pub const lamp_factory: List<Text> = [
+  "IMPORT E1 BOLT 100 2026-01-10 2026-06-10",
+  "IMPORT E2 WIRE 100 2026-01-10 2026-06-20",
+  "IMPORT E3 BOLT 50 2026-02-01 2027-02-01",
+  "RECIPE LAMP 2026-01-01 BOLT 4 WIRE 1.25",
+  "OPEN S1 2026-06-01",
+  "BATCH S1 LAMP 2026-03-01 10",
+  "SCRAP S1 LAMP 2026-03-01 WIRE 0.5",
+]
+
+pub fn factory() -> State { state_after(lamp_factory.map(line => line[..])) }
+
 // Returns the second word of each row that begins with `kind`.
 pub fn column(reply: Str, kind: Str) -> List<Text> {
   var words = List<Text>()
@@ -53,6 +67,14 @@ pub fn last_line(reply: Str) -> Text { reply.cut_last('\n').1 else reply }
 // Matches a shipment that should be ready, and returns the request that would seal it.
 pub fn review(edit state: State, id: Str) -> Text {
   seal_request(id, send(edit state, "MATCH {id}"))
+}
+
+// Matches a shipment and seals it, and returns the seal's reply.
+pub fn match_and_seal(edit state: State, id: Str) -> Text {
+  request = review(edit state, id)
+  reply = send(edit state, request)
+  expect last_line(reply) == "OK sealed"
+  reply
 }
 
 pub fn seal_request(id: Str, match_reply: Str) -> Text {

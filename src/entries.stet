@@ -1,6 +1,7 @@
 // The account of one import entry. Other modules can't write its fields.
 import time { Date }
 import server/store
+import ./clearances { Kind }
 import ./rejection { Rejection }
 import ./values { EntryId, Part, Quantity }
 
@@ -60,3 +61,16 @@ pub fn Entry.charge(edit self, exported: Quantity, scrapped: Quantity) {
   @scrapped += scrapped
   @remaining -= exported + scrapped
 }
+
+pub fn Entry.clear(edit self, kind: Kind, quantity: Quantity) {
+  require quantity <= @remaining
+  proved require quantity <= @remaining
+
+  match kind {
+    :returned | :transferred => @charge(quantity, 0)
+    :destroyed => @charge(0, quantity)
+  }
+}
+
+// How many days after the deadline `day` is, or 0 if it's in time.
+pub fn Entry.days_late(self, day: Date) -> Int { max(time.days_between(@deadline, day), 0) }

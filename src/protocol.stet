@@ -1,10 +1,11 @@
 // Parses a line into a request. README.md lists the commands.
 import time { Date }
+import ./clearances { Kind }
 import ./entries { Entry, NewEntry }
 import ./recipes { Recipe }
 import ./rejection { Rejection }
 import ./shipments { BatchId, Cause }
-import ./values { EntryId, Note, Part, Product, Quantity, ShipmentId, Units }
+import ./values { DocumentId, EntryId, Note, Part, Product, Quantity, ShipmentId, Units }
 import ./words { Words, expected }
 
 pub type Request = query(Query) | command(Command) | quit
@@ -18,6 +19,7 @@ pub type Query =
   | parts(product: Product, day: Date)
   | shipments(cursor: Text)
   | show(id: ShipmentId)
+  | clearance(document: DocumentId)
 
 pub type Command =
   | add_entry(entry: NewEntry)
@@ -40,6 +42,7 @@ pub type Command =
   )
   | revise(id: ShipmentId)
   | seal(id: ShipmentId, code: Text)
+  | clear(document: DocumentId, kind: Kind, date: Date, quantities: Map<EntryId, Quantity>)
 
 // Returns the token, or none if the line isn't a LOGIN.
 pub fn parse_login(line: [u8]) -> Text? {
@@ -83,6 +86,9 @@ pub fn parse(line: [u8]) -> Request {
     "SEAL" => :command(:seal(words.shipment(), words.code()))
     "SHOW" => :query(:show(words.shipment()))
     "SHIPMENTS" => :query(:shipments(words.next()))
+    "CLEAR" =>
+      :command(:clear(words.document(), words.kind(), words.date(), parse_quantities(edit words)))
+    "CLEARANCE" => :query(:clearance(words.document()))
     "QUIT" => :quit
     else => fail Rejection(:unknown, "there is no such command")
   }
@@ -108,6 +114,22 @@ fn parse_recipe(edit words: Words) -> Recipe {
   }
 
   Recipe { parts }
+}
+
+// The limit is tested last, since a malformed clearance is a syntax error however long it is.
+fn parse_quantities(edit words: Words) -> Map<EntryId, Quantity> {
+  var quantities = Map<EntryId, Quantity>()
+  while quantities.is_empty() or not words.is_empty() {
+    entry = words.entry()
+    if quantities.has(entry) { fail Rejection(:syntax, "{entry} is listed twice") }
+    quantities[entry] = words.positive_quantity()
+  }
+
+  if quantities.size > clearances.max_entries {
+    fail Rejection(:limit, "a clearance can have {clearances.max_entries} entries")
+  }
+
+  quantities
 }
 
 fn parse_batch(edit words: Words) -> BatchId {

@@ -18,6 +18,8 @@ pub fn run(state: State, query: Query, warning_days: WarningDays) -> Reply {
     }
     :shipments(cursor) => listing(listings.all_shipments(state, cursor))
     :show(id) => show(state, id)
+    :clearance(document) =>
+      replies.clearance_reply(document, state.clearance(document), state.entries)
   }
 }
 

@@ -7,7 +7,7 @@ pub type Code =
   | syntax    // An argument is missing, malformed or out of range.
   | missing   // Nothing has that name.
   | exists    // Something already has that name.
-  | drawn     // A sealed declaration draws on the entry.
+  | drawn     // A sealed declaration draws on the entry, or a clearance names it.
   | dates     // Two dates are in the wrong order.
   | recipe    // No recipe is in force.
   | stage     // The shipment's stage doesn't allow that.
@@ -15,6 +15,7 @@ pub type Code =
   | mismatch  // The explanation isn't for the quantity that's short.
   | shortage  // A shortage has no explanation.
   | changed   // The figures aren't those that the clerk reviewed.
+  | excess    // A clearance takes more than the entry has open.
   | limit     // Something would be larger than the server allows.
   | down      // The store failed, and nothing was changed.
   | unsure    // The store failed, and the change may have been saved.

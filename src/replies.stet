@@ -2,11 +2,13 @@
 import codec
 import sha256
 import time { Date }
+import ./clearances { Clearance }
 import ./declarations { Declaration }
 import ./entries { Entry }
 import ./recipes { Recipe }
 import ./shipments { Batch, BatchId, Explanation }
-import ./values { Amount, Part, ShipmentId }
+import ./state { Entries }
+import ./values { Amount, DocumentId, Part, ShipmentId }
 import ./worksheets { Line, Worksheet }
 
 // The client gets the rows, and then "OK" and the summary.
@@ -68,6 +70,21 @@ pub fn declaration_rows(declaration: Declaration) -> List<Text> {
   }
 
   rows
+}
+
+pub fn clearance_reply(document: DocumentId, clearance: Clearance, entries: Entries) -> Reply {
+  var rows: List<Text> = [clearance_row(document, clearance)]
+  for id, quantity in clearance.quantities {
+    entry = entries.get(id) else panic("an entry that a clearance names can't be voided")
+    late = entry.days_late(clearance.date)
+    rows.push("LINE {id} {entry.part} quantity={amount(quantity)} late={late}")
+  }
+
+  Reply { rows, summary: "cleared" }
+}
+
+fn clearance_row(document: DocumentId, clearance: Clearance) -> Text {
+  "CLEARANCE {document} kind={clearance.kind.name} date={clearance.date} by={clearance.clerk}"
 }
 
 fn quantities(exported: Amount, scrapped: Amount) -> Text {

@@ -1,4 +1,4 @@
-// Seals a shipment, which is the only thing that charges entries.
+// Seals a shipment, and charges the entries that it draws on.
 import ./declarations { Declaration }
 import ./guarantees { allocations_of, are_charged, are_drawn_in_turn, fit, is_explained, seals }
 import ./listings { WarningDays }

@@ -3,6 +3,7 @@ import time { Date }
 import server/saved_state
 import server/store
 import ./audit
+import ./clearances { Clearance }
 import ./declarations { Declaration }
 import ./entries { Entry }
 import ./guarantees { books_agree, charges_nothing, names_agree, seals, stages_agree }
@@ -10,7 +11,7 @@ import ./recipes { Recipes }
 import ./rejection { Rejection }
 import ./shipments { Action, Batch, BatchId, Shipment }
 import ./stock
-import ./values { EntryId, Part, ShipmentId }
+import ./values { DocumentId, EntryId, Part, ShipmentId }
 
 // These have only the entries with something left, so they stay small as the years go by.
 pub data EntryIndexes {
@@ -28,6 +29,14 @@ pub EntryIndexes is store.Indexes<EntryId, Entry> {
 
 pub type Entries = store.Table<EntryId, Entry, store.InMemory, EntryIndexes>
 
+pub data ClearanceIndexes { by_entry: store.Index<EntryId> }
+
+pub ClearanceIndexes is store.Indexes<DocumentId, Clearance> {
+  fn add_keys(edit self, _document: DocumentId, clearance: Clearance) {
+    for entry, _ in clearance.quantities { @by_entry.add(entry) }
+  }
+}
+
 pub type State {
   pub entries: store.Table<EntryId, Entry, store.InMemory, EntryIndexes> = store.Table(),
   pub recipes: Recipes = store.Table(),
@@ -36,6 +45,8 @@ pub type State {
 
   // These are large, are kept for good and are seldom read.
   pub declarations: store.Table<ShipmentId, Declaration, store.OnDisk> = store.Table(),
+  pub clearances: store.Table<DocumentId, Clearance, store.OnDisk, ClearanceIndexes> =
+    store.Table(),
 }
 
 pub State is store.Tables
@@ -57,6 +68,8 @@ pub State is saved_state.Stored {
 
     tx.guard_rule("entries are charged just what is declared", audit.charges_match(before, after))
     tx.guard_rule("draws are on eligible entries", audit.draws_are_eligible(before, after))
+    tx.guard_rule("a clearance's record stays", audit.clearances_are_kept(before, after))
+    tx.guard_rule("a cleared entry stays", audit.cleared_entries_are_kept(before, after))
 
     // These never run. They're proved of every change, including any that's added later.
     if not tx.skips_proof {
@@ -109,6 +122,15 @@ pub fn open_entries(entries: Entries, part: Part) -> List<Entry> {
   }
 
   open
+}
+
+pub fn State.clearance(self, document: DocumentId) -> Clearance {
+  @clearances.get(document) else fail Rejection(:missing, "there is no clearance {document}")
+}
+
+// One of the clearances that name the entry, if any does.
+pub fn State.clearance_naming(self, id: EntryId) -> DocumentId? {
+  @clearances.all_with_key(it => it.by_entry, id).limit(1).keys().first()
 }
 
 pub fn State.shipment(self, id: ShipmentId) -> Shipment {

@@ -3,6 +3,7 @@
 
 pub const max_name_size = 40
 
+pub type DocumentId = distinct Text where is_name(Str(it))
 pub type EntryId = distinct Text where is_name(Str(it))
 pub type Part = distinct Text where is_name(Str(it))
 pub type Product = distinct Text where is_name(Str(it))

@@ -1,9 +1,10 @@
 // Reads the arguments of a request, one word at a time.
 import time { Date }
 import unicode
+import ./clearances { Kind }
 import ./rejection { Rejection }
 import ./shipments { Cause }
-import ./values { Amount, EntryId, Note, Part, Product, Quantity, ShipmentId, Units }
+import ./values { Amount, DocumentId, EntryId, Note, Part, Product, Quantity, ShipmentId, Units }
 
 pub type Words { rest: Str }
 
@@ -34,6 +35,10 @@ pub fn Words.shipment(edit self) -> ShipmentId {
   ShipmentId.of(@next().upper_ascii()) else fail expected_name("a shipment")
 }
 
+pub fn Words.document(edit self) -> DocumentId {
+  DocumentId.of(@next().upper_ascii()) else fail expected_name("a document")
+}
+
 pub fn Words.units(edit self) -> Units {
   parse_units(@next()) else fail expected("a whole number of units, from 1 to {values.max_units}")
 }
@@ -57,6 +62,11 @@ pub fn Words.positive_quantity(edit self) -> Quantity {
 pub fn Words.cause(edit self) -> Cause {
   Cause.from_name(@next().lower_ascii())
     else fail expected("a cause: {Cause.all.map(cause => cause.name).join(", ")}")
+}
+
+pub fn Words.kind(edit self) -> Kind {
+  Kind.from_name(@next().lower_ascii())
+    else fail expected("a kind: {Kind.all.map(kind => kind.name).join(", ")}")
 }
 
 pub fn Words.code(edit self) -> Text {

@@ -1,0 +1,17 @@
+// A clearance: one customs document that takes leftover parts off some entries.
+import time { Date }
+import ./values { EntryId, Quantity }
+
+pub const max_entries = 500
+
+pub type Kind =
+  | returned     // abroad, unused
+  | transferred  // to another bonded factory
+  | destroyed
+
+pub data Clearance {
+  kind: Kind,
+  date: Date,
+  quantities: Map<EntryId, Quantity>,  // in the order that the clerk gave them
+  clerk: Text,
+}

@@ -1,0 +1,30 @@
+// The commands that record clearances.
+import ./clearances { Clearance }
+import ./rejection { Rejection }
+import ./replies { Reply }
+import ./state { State }
+import ./values { DocumentId }
+
+// The first bad line decides how the clearance is refused.
+pub fn clear(edit state: State, document: DocumentId, clearance: Clearance) -> Reply {
+  if state.clearances.has(document) {
+    fail Rejection(:exists, "clearance {document} already exists")
+  }
+
+  for id, quantity in clearance.quantities {
+    var entry = state.entry(id)
+    if clearance.date < entry.date {
+      fail Rejection(:dates, "{document} is dated before entry {id}, of {entry.date}")
+    }
+
+    if quantity > entry.remaining {
+      fail Rejection(:excess, "entry {id} has only {replies.amount(entry.remaining)} open")
+    }
+
+    entry.clear(clearance.kind, quantity)
+    state.entries.put(id, entry)
+  }
+
+  state.clearances.insert(document, clearance)
+  replies.clearance_reply(document, clearance, state.entries)
+}

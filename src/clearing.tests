@@ -1,0 +1,85 @@
+import ./desk { factory, last_line, match_and_seal, review, send, send_all }
+
+// What an entry's row says of where its parts are.
+fn figures(edit state: State, id: Str) -> Text {
+  row = send(edit state, "ENTRY {id}").trim_suffix("\nOK end")
+  "exported={row.cut_text(" exported=").1 else panic("there's no such entry")}"
+}
+
+test "leftovers that go back count as exported, and leave the deadline list" {
+  var state = factory()
+  _ = match_and_seal(edit state, "S1")
+  request = "CLEAR D1 returned 2026-06-20 E2 87 E1 60"
+  reply = send(edit state, request)
+  expect reply == """
+    CLEARANCE D1 kind=returned date=2026-06-20 by=ana
+    LINE E2 WIRE quantity=87 late=0
+    LINE E1 BOLT quantity=60 late=10
+    OK cleared
+    """
+  expect figures(edit state, "E2") == "exported=99.5 scrapped=0.5 remaining=0"
+  expect send(edit state, "DEADLINES 2026-07-01") == "OK end"
+  expect send(edit state, request) == "ERR exists clearance D1 already exists"
+  expect send(edit state, "clearance d1", clerk: "luis") == reply
+}
+
+test "the clerk chooses the entry, which may be dated on the document's day" {
+  var state = factory()
+  send_all(edit state, ["CLEAR D1 destroyed 2026-02-01 E3 50"])
+  expect figures(edit state, "E3") == "exported=0 scrapped=50 remaining=0"
+}
+
+test "the first bad line refuses the whole clearance" {
+  var state = factory()
+  (lines, refusal) = each(
+    ("2026-03-01 E1 10 E2 100.000001", "excess entry E2 has only 100 open"),
+    ("2026-01-31 E3 51 E9 1", "dates D1 is dated before entry E3, of 2026-02-01"),
+    ("2026-03-01 E9 1", "missing there is no entry E9"),
+    ("2026-01-31 E1 101 E3 1 E9 1", "excess entry E1 has only 100 open"),
+    ("2026-01-31 E1 1 E9 1 E3 1", "missing there is no entry E9"),
+  )
+  expect send(edit state, "CLEAR D1 destroyed {lines}") == "ERR {refusal}"
+  expect figures(edit state, "E1") == "exported=0 scrapped=0 remaining=100"
+  expect send(edit state, "CLEARANCE D1") == "ERR missing there is no clearance D1"
+}
+
+fn many_lines(count: Int) -> Text { List.filled_by(count, i => "X{i} 1").join(" ") }
+
+test "a clearance's form is checked first, then its size, and then its name" {
+  var state = factory()
+  send_all(edit state, ["CLEAR D1 returned 2026-03-01 E2 1"])
+  (arguments, code) = each(
+    ("sold 2026-03-01 E1 1", "syntax"),
+    ("destroyed 2026-03-01 E1 0", "syntax"),
+    ("destroyed 2026-03-01", "syntax"),
+    ("destroyed 2026-03-01 E1", "syntax"),
+    ("destroyed 2026-02-30 E1 1", "syntax"),
+    ("destroyed 2026-03-01 E1 1 e1 2", "syntax"),
+    ("destroyed 2026-03-01 {many_lines(501)} X0 1", "syntax"),
+    ("destroyed 2026-03-01 {many_lines(501)}", "limit"),
+    ("destroyed 2026-03-01 {many_lines(500)}", "exists"),
+  )
+  expect send(edit state, "CLEAR d1 {arguments}").starts_with("ERR {code} ")
+}
+
+test "a clearance holds up a ready shipment only if it changes its figures" {
+  var state = factory()
+  seal = review(edit state, "S1")
+  send_all(edit state, ["CLEAR D1 transferred 2026-05-01 E1 60"])
+  expect review(edit state, "S1") == seal
+
+  send_all(edit state, ["CLEAR D2 transferred 2026-05-01 E1 1"])
+  expect send(edit state, seal).starts_with("ERR changed")
+
+  send_all(edit state, ["CLEAR D3 returned 2026-05-01 E3 50"])
+  expect send(edit state, seal).starts_with("ERR shortage")
+  expect send(edit state, "MATCH S1").contains("\nSHORT LAMP 2026-03-01 BOLT 1\n")
+}
+
+test "an entry that a clearance names can't be voided, and its neighbors can" {
+  var state = factory()
+  send_all(edit state, ["IMPORT E10 BOLT 1 2026-01-10 2026-06-10"])
+  send_all(edit state, ["CLEAR D1 returned 2026-03-01 E2 1 E10 1"])
+  expect send(edit state, "VOID E10") == "ERR drawn clearance D1 names E10"
+  expect send(edit state, "VOID E1") == "OK voided"
+}
