@@ -5,7 +5,7 @@ import ./declarations { Declaration }
 import ./state { State }
 import ./values { Amount, EntryId }
 
-data Charge { exported: Amount = 0, scrapped: Amount = 0 }
+data Charge { exported: Amount = 0, scrapped: Amount = 0, paid: Amount = 0 }
 
 // Entries are charged just what the new declarations draw and the new clearances take.
 pub fn charges_match(before: State, after: State) -> Bool {
@@ -37,6 +37,7 @@ fn add_cleared(edit charges: Map<EntryId, Charge>, clearance: Clearance) {
     match clearance.kind {
       :returned | :transferred => charge.exported += quantity
       :destroyed => charge.scrapped += quantity
+      :duty_paid => charge.paid += quantity
     }
   }
 }
@@ -48,6 +49,7 @@ fn charge_between(before: State, after: State, id: EntryId) -> Charge {
   Charge {
     exported: (now?.exported else 0) - (was?.exported else 0),
     scrapped: (now?.scrapped else 0) - (was?.scrapped else 0),
+    paid: (now?.paid else 0) - (was?.paid else 0),
   }
 }
 

@@ -125,3 +125,10 @@ test "a clearance can't be rewritten or removed" {
 
   expect broken_rule(before, after) == "a clearance's record stays"
 }
+
+test "a clearance can't name an entry that isn't stored" {
+  (before, cleared) = around_a_clearance("duty_paid")
+  var after = copy cleared
+  after.entries.remove("E1")
+  expect broken_rule(before, after) == "entries are charged just what is declared"
+}

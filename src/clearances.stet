@@ -8,6 +8,7 @@ pub type Kind =
   | returned     // abroad, unused
   | transferred  // to another bonded factory
   | destroyed
+  | duty_paid  // These stay in the country, and so still remain.
 
 pub data Clearance {
   kind: Kind,

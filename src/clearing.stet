@@ -17,8 +17,8 @@ pub fn clear(edit state: State, document: DocumentId, clearance: Clearance) -> R
       fail Rejection(:dates, "{document} is dated before entry {id}, of {entry.date}")
     }
 
-    if quantity > entry.remaining {
-      fail Rejection(:excess, "entry {id} has only {replies.amount(entry.remaining)} open")
+    if quantity > entry.open() {
+      fail Rejection(:excess, "entry {id} has only {replies.amount(entry.open())} open")
     }
 
     entry.clear(clearance.kind, quantity)

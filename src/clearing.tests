@@ -1,4 +1,4 @@
-import ./desk { factory, last_line, match_and_seal, review, send, send_all }
+import ./desk { factory, column, match_and_seal, review, send, send_all }
 
 // What an entry's row says of where its parts are.
 fn figures(edit state: State, id: Str) -> Text {
@@ -79,7 +79,40 @@ test "a clearance holds up a ready shipment only if it changes its figures" {
 test "an entry that a clearance names can't be voided, and its neighbors can" {
   var state = factory()
   send_all(edit state, ["IMPORT E10 BOLT 1 2026-01-10 2026-06-10"])
-  send_all(edit state, ["CLEAR D1 returned 2026-03-01 E2 1 E10 1"])
+  send_all(edit state, ["CLEAR D1 {each("returned", "duty_paid")} 2026-03-01 E2 1 E10 1"])
   expect send(edit state, "VOID E10") == "ERR drawn clearance D1 names E10"
   expect send(edit state, "VOID E1") == "OK voided"
+}
+
+test "paid parts still remain, but neither a shipment nor a clearance can take them" {
+  var state = factory()
+  send_all(edit state, ["CLEAR D1 duty_paid 2026-05-01 E1 70"])
+  expect send(edit state, "ENTRY E1")
+    .ends_with(" arrived=100 exported=0 scrapped=0 remaining=100 paid=70 open=30\nOK end")
+  expect send(edit state, "DEADLINES 2026-06-01")
+    .starts_with("NEARING E1 BOLT deadline=2026-06-10 days=9 remaining=100 paid=70 open=30\n")
+  expect send(edit state, "DEADLINES 2026-06-11")
+    .starts_with("OVERDUE E1 BOLT deadline=2026-06-10 days=-1 remaining=100 paid=70 open=30\n")
+
+  expect match_and_seal(edit state, "S1").ends_with("""
+    TOTAL E1 BOLT exported=30 scrapped=0
+    TOTAL E3 BOLT exported=10 scrapped=0
+    TOTAL E2 WIRE exported=12.5 scrapped=0.5
+    NEARING E2 WIRE deadline=2026-06-20 days=19 remaining=87
+    OK sealed
+    """)
+  expect figures(edit state, "E1") == "exported=30 scrapped=0 remaining=70 paid=70 open=0"
+  expect column(send(edit state, "STOCK BOLT"), "ENTRY") == ["E3"]
+  expect send(edit state, "CLEAR D2 {each("destroyed", "duty_paid")} 2026-06-02 E1 0.000001")
+    == "ERR excess entry E1 has only 0 open"
+}
+
+test "scrap isn't drawn from paid parts either" {
+  var state = factory()
+  send_all(edit state, ["CLEAR D1 duty_paid 2026-05-01 E2 87.25"])
+  expect send(edit state, "MATCH S1").ends_with("""
+    DRAW E2 date=2026-01-10 exported=12.5 scrapped=0.25
+    SHORT LAMP 2026-03-01 WIRE 0.25
+    OK resolving unexplained=1
+    """)
 }

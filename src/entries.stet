@@ -14,18 +14,20 @@ pub type Entry {
   pub readonly exported: Quantity,
   pub readonly scrapped: Quantity,
   pub readonly remaining: Quantity,
+  pub readonly paid: Quantity = 0,  // how much of what remains has had its duty paid
 }
   // **Balance.** Everything that arrived is accounted for.
   claim @exported + @scrapped + @remaining == @arrived
+  claim @paid <= @remaining
 
 pub Entry is store.Row
 
 // An entry that nothing has drawn on.
-pub type NewEntry = Entry where it.remaining == it.arrived
+pub type NewEntry = Entry where it.remaining == it.arrived and it.paid == 0
 
 pub fn Entry.new(id: EntryId, part: Part, arrived: Quantity, date: Date, deadline: Date) -> Entry {
   claim succeeds == (date <= deadline)
-  claim if succeeds { result.arrived == arrived and result.remaining == arrived }
+  claim if succeeds { result.arrived == arrived and result.open() == arrived }
 
   if deadline < date {
     fail Rejection(:dates, "the deadline is before the entry's date")
@@ -33,6 +35,9 @@ pub fn Entry.new(id: EntryId, part: Part, arrived: Quantity, date: Date, deadlin
 
   Entry { id, part, date, deadline, arrived, exported: 0, scrapped: 0, remaining: arrived }
 }
+
+// Shipments and clearances take only from this.
+pub fn Entry.open(self) -> Quantity { @remaining - @paid }
 
 pub fn Entry.is_eligible(self, part: Part, built: Date, export_date: Date) -> Bool {
   @part == part and @date <= built and export_date <= @deadline
@@ -45,17 +50,17 @@ pub fn Entry.is_older_than(self, other: Entry) -> Bool {
 
 // Whether this is `was`, charged that many more millionths and otherwise the same.
 pub spec fn Entry.is_after(self, was: Entry, exported: Int, scrapped: Int) -> Bool {
-  (@id, @part, @date, @deadline, @arrived)
-      == (was.id, was.part, was.date, was.deadline, was.arrived)
+  (@id, @part, @date, @deadline, @arrived, @paid)
+      == (was.id, was.part, was.date, was.deadline, was.arrived, was.paid)
     and @exported.units == was.exported.units + exported
     and @scrapped.units == was.scrapped.units + scrapped
 }
 
 pub fn Entry.charge(edit self, exported: Quantity, scrapped: Quantity) {
-  require exported + scrapped <= @remaining
-  proved require exported + scrapped <= @remaining
+  require exported + scrapped <= @open()
+  proved require exported + scrapped <= @open()
   claim @exported == old @exported + exported and @scrapped == old @scrapped + scrapped
-  claim @arrived == old @arrived
+  claim @arrived == old @arrived and @paid == old @paid
 
   @exported += exported
   @scrapped += scrapped
@@ -63,12 +68,13 @@ pub fn Entry.charge(edit self, exported: Quantity, scrapped: Quantity) {
 }
 
 pub fn Entry.clear(edit self, kind: Kind, quantity: Quantity) {
-  require quantity <= @remaining
-  proved require quantity <= @remaining
+  require quantity <= @open()
+  proved require quantity <= @open()
 
   match kind {
     :returned | :transferred => @charge(quantity, 0)
     :destroyed => @charge(0, quantity)
+    :duty_paid => @paid += quantity
   }
 }
 

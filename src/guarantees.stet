@@ -150,16 +150,16 @@ pub spec fn is_drawn_oldest_first(
         and may_supply(entry, allocation.need, export_date)
         and (allocation.short > 0
           or allocation.draws.any(draw => (entry.date, id) < (draw.entry_date, draw.entry))) {
-      exported_from(so_far, id) + scrapped_from(so_far, id) == entry.remaining.units
+      exported_from(so_far, id) + scrapped_from(so_far, id) == entry.open().units
     }
   }
 }
 
-// No entry gives more than it has left.
+// No entry gives more than it has open.
 pub spec fn fit(allocations: [Allocation], entries: Entries) -> Bool {
   every id: EntryId {
     exported_from(allocations, id) + scrapped_from(allocations, id)
-      <= (entries.row(id)?.remaining else 0).units
+      <= (entries.row(id)?.open() else 0).units
   }
 }
 

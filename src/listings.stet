@@ -15,14 +15,14 @@ pub fn all_entries(state: State, cursor: Str) -> List<Text> {
   rows_of(page, "ENTRIES")
 }
 
-// A part's entries that have something left, oldest first.
+// A part's entries that have something open, oldest first.
 pub fn stock(state: State, part: Part, cursor: Str) -> List<Text> {
   oldest_first = state.entries.all_by(it => it.open_by_age).under(part)
   page = oldest_first.page(cursor, page_size, (_, entry) => replies.entry_row(entry))
   rows_of(page, "STOCK {part}")
 }
 
-// The entries that have something left and are overdue or nearly due on `day`, most urgent first.
+// The entries that have something open and are overdue or nearly due on `day`, most urgent first.
 pub fn deadlines(state: State, day: Date, warning_days: WarningDays, cursor: Str) -> List<Text> {
   // This is none if the window goes past the calendar's end, and then every deadline is in it.
   first_day_not_near = day.plus_days(warning_days + 1)

@@ -21,13 +21,19 @@ pub fn amount(value: Amount) -> Text { value.text().without_trailing_zeros() }
 pub fn entry_row(entry: Entry) -> Text {
   "ENTRY {entry.id} {entry.part} date={entry.date} deadline={entry.deadline}"
     + " arrived={amount(entry.arrived)} {quantities(entry.exported, entry.scrapped)}"
-    + " remaining={amount(entry.remaining)}"
+    + " {remainder(entry)}"
 }
 
 pub fn deadline_row(entry: Entry, day: Date) -> Text {
   days = time.days_between(day, entry.deadline)
   "{if days < 0 { "OVERDUE" } else { "NEARING" }} {entry.id} {entry.part}"
-    + " deadline={entry.deadline} days={days} remaining={amount(entry.remaining)}"
+    + " deadline={entry.deadline} days={days} {remainder(entry)}"
+}
+
+fn remainder(entry: Entry) -> Text {
+  remaining = "remaining={amount(entry.remaining)}"
+  if entry.paid == 0 { return remaining }
+  "{remaining} paid={amount(entry.paid)} open={amount(entry.open())}"
 }
 
 pub fn recipe_rows(recipe: Recipe) -> List<Text> {

@@ -13,7 +13,7 @@ import ./shipments { Action, Batch, BatchId, Shipment }
 import ./stock
 import ./values { DocumentId, EntryId, Part, ShipmentId }
 
-// These have only the entries with something left, so they stay small as the years go by.
+// These have only the entries with something open, so they stay small as the years go by.
 pub data EntryIndexes {
   open_by_age: store.Index<(Part, Date, EntryId)>,
   open_by_deadline: store.Index<Date>,
@@ -21,7 +21,7 @@ pub data EntryIndexes {
 
 pub EntryIndexes is store.Indexes<EntryId, Entry> {
   fn add_keys(edit self, id: EntryId, entry: Entry) {
-    if entry.remaining == 0 { return }
+    if entry.open() == 0 { return }
     @open_by_age.add((entry.part, entry.date, id))
     @open_by_deadline.add(entry.deadline)
   }
@@ -86,14 +86,14 @@ pub fn State.entry(self, id: EntryId) -> Entry {
   @entries.get(id) else fail Rejection(:missing, "there is no entry {id}")
 }
 
-// A part's entries that have something left, by date and then by name.
+// A part's entries that have something open, by date and then by name.
 pub fn open_entries(entries: Entries, part: Part) -> List<Entry> {
   claim every entry in result {
-    entries.row(entry.id) == some(entry) and entry.part == part and entry.remaining > 0
+    entries.row(entry.id) == some(entry) and entry.part == part and entry.open() > 0
   }
 
   claim every id: EntryId {
-    if entries.row(id) is some(entry) and entry.part == part and entry.remaining > 0 {
+    if entries.row(id) is some(entry) and entry.part == part and entry.open() > 0 {
       entry.id == id and result.has(entry)
     }
   }
@@ -103,7 +103,7 @@ pub fn open_entries(entries: Entries, part: Part) -> List<Entry> {
   var open = List<Entry>()
   rows = entries.all_by(it => it.open_by_age).under(part).to_list()
   prove every (id, entry) in rows { entries.row(id) == some(entry) }
-  prove every (_, entry) in rows { entry.remaining > 0 }
+  prove every (_, entry) in rows { entry.open() > 0 }
   prove every (_, entry) in rows { entry.part == part }
   for at, (id, entry) in rows {
     invariant open == rows[..at].map(row => row.1)

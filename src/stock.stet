@@ -92,16 +92,16 @@ pub fn Stock.allocate(edit self, need: Need, export_date: Date) -> Allocation {
     @entries[i].is_after(before[i], exported_by(result.draws, id), scrapped_by(result.draws, id))
   }
 
-  claim @entries.sum(entry => entry.remaining) + need.used + need.scrap
-    == before.sum(entry => entry.remaining) + result.short
+  claim @entries.sum(entry => entry.open()) + need.used + need.scrap
+    == before.sum(entry => entry.open()) + result.short
 
   // **Oldest first.** If an entry is drawn on, every older eligible one has been used up.
   claim every newer in 0..before.size {
     every older in 0..before.size {
-      if @entries[newer].remaining < before[newer].remaining
+      if @entries[newer].open() < before[newer].open()
           and before[older].date < before[newer].date
           and may_supply(before[older], need, export_date) {
-        @entries[older].remaining == 0
+        @entries[older].open() == 0
       }
     }
   }
@@ -111,7 +111,7 @@ pub fn Stock.allocate(edit self, need: Need, export_date: Date) -> Allocation {
     every i in 0..before.size {
       if (before[i].date, before[i].id) < (draw.entry_date, draw.entry)
           and may_supply(before[i], need, export_date) {
-        @entries[i].remaining == 0
+        @entries[i].open() == 0
       }
     }
   }
@@ -119,7 +119,7 @@ pub fn Stock.allocate(edit self, need: Need, export_date: Date) -> Allocation {
   // **No false shortage.** A need is short only if every eligible entry has been used up.
   claim if result.short > 0 {
     every i in 0..before.size {
-      if may_supply(before[i], need, export_date) { @entries[i].remaining == 0 }
+      if may_supply(before[i], need, export_date) { @entries[i].open() == 0 }
     }
   }
 
@@ -127,12 +127,12 @@ pub fn Stock.allocate(edit self, need: Need, export_date: Date) -> Allocation {
   for i in 0..@entries.size {
     if to_export + to_scrap == 0 { break }
     edit entry = @entries[i]
-    if entry.remaining == 0 or not entry.is_eligible(need.part, need.batch.built, export_date) {
+    if entry.open() == 0 or not entry.is_eligible(need.part, need.batch.built, export_date) {
       continue
     }
 
-    exported = min(to_export, entry.remaining)
-    scrapped = min(to_scrap, entry.remaining - exported)
+    exported = min(to_export, entry.open())
+    scrapped = min(to_scrap, entry.open() - exported)
     entry.charge(exported, scrapped)
     draws.push(Draw { entry: entry.id, entry_date: entry.date, exported, scrapped })
     to_export -= exported

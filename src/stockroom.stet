@@ -18,9 +18,7 @@ pub type Stockroom {
 
   // Nothing has been drawn from an entry that isn't in a stock.
   claim every id: EntryId {
-    if not (@entries.row(id) is some(stored)
-        and stored.remaining > 0
-        and @stocks.has(stored.part)) {
+    if not (@entries.row(id) is some(stored) and stored.open() > 0 and @stocks.has(stored.part)) {
       exported_from(@given, id) == 0 and scrapped_from(@given, id) == 0
     }
   }
@@ -30,12 +28,12 @@ spec fn mirrors(stock: Stock, part: Part, entries: Entries, given: [Allocation])
   are_charged = every entry in stock.entries {
     entries.row(entry.id) is some(stored)
       and stored.part == part
-      and stored.remaining > 0
+      and stored.open() > 0
       and entry.is_after(stored, exported_from(given, entry.id), scrapped_from(given, entry.id))
   }
 
   are_charged and every id: EntryId {
-    if entries.row(id) is some(stored) and stored.part == part and stored.remaining > 0 {
+    if entries.row(id) is some(stored) and stored.part == part and stored.open() > 0 {
       stock.entries.any(entry => entry.id == id)
     }
   }
@@ -65,9 +63,7 @@ pub fn Stockroom.allocate(edit self, need: Need) -> Allocation {
 
   // No entry outside this stock is affected.
   prove every id: EntryId {
-    if not (@entries.row(id) is some(stored)
-        and stored.remaining > 0
-        and stored.part == need.part) {
+    if not (@entries.row(id) is some(stored) and stored.open() > 0 and stored.part == need.part) {
       exported_by(allocation.draws, id) == 0 and scrapped_by(allocation.draws, id) == 0
     }
   }
