@@ -7,7 +7,8 @@ import ./values { Amount, EntryId }
 
 data Charge { exported: Amount = 0, scrapped: Amount = 0, paid: Amount = 0 }
 
-// Entries are charged just what the new declarations draw and the new clearances take.
+// Entries are charged just what the new declarations draw and the new clearances take, and are
+// refunded just what the newly reversed ones took.
 pub fn charges_match(before: State, after: State) -> Bool {
   var drawn = Map<EntryId, Charge>()
   for declaration in new_declarations(before, after) {
@@ -21,7 +22,8 @@ pub fn charges_match(before: State, after: State) -> Bool {
   }
 
   _ = after.clearances.all_changes(before.clearances, (_, was, now) => {
-    if was is none and now is some(clearance) { add_cleared(edit drawn, clearance) }
+    if was is some(clearance) { add_cleared(edit drawn, clearance, sign: -1) }
+    if now is some(clearance) { add_cleared(edit drawn, clearance, sign: 1) }
     true
   })
 
@@ -31,13 +33,14 @@ pub fn charges_match(before: State, after: State) -> Bool {
     })
 }
 
-fn add_cleared(edit charges: Map<EntryId, Charge>, clearance: Clearance) {
+fn add_cleared(edit charges: Map<EntryId, Charge>, clearance: Clearance, sign: Int) {
+  if clearance.reversal is not none { return }
   for id, quantity in clearance.quantities {
     edit charge = charges.get_or_insert(id, Charge {})
     match clearance.kind {
-      :returned | :transferred => charge.exported += quantity
-      :destroyed => charge.scrapped += quantity
-      :duty_paid => charge.paid += quantity
+      :returned | :transferred => charge.exported += quantity * sign
+      :destroyed => charge.scrapped += quantity * sign
+      :duty_paid => charge.paid += quantity * sign
     }
   }
 }
@@ -82,8 +85,12 @@ pub fn sealed_shipments_are_fixed(before: State, after: State) -> Bool {
     and after.shipments.all_old_rows(before.shipments, shipment => shipment.stage is not :sealed)
 }
 
+// The only edit to a clearance is to reverse it, once.
 pub fn clearances_are_kept(before: State, after: State) -> Bool {
-  after.clearances.all_old_rows(before.clearances, _ => false)
+  after.clearances.all_changes(before.clearances, (_, old_clearance, new_clearance) => {
+    was = old_clearance else return true
+    new_clearance is some(now) and Clearance { ..now, reversal: none } == was
+  })
 }
 
 pub fn cleared_entries_are_kept(before: State, after: State) -> Bool {

@@ -1,7 +1,7 @@
 // These tests break each of the store's rules on purpose, which the commands never do.
 import time { Date }
 import server/saved_state
-import ./clearances { Kind }
+import ./clearances { Kind, Reversal }
 import ./desk { review, send_all, state_after }
 import ./entries { Entry }
 import ./shipments { Shipment }
@@ -113,11 +113,23 @@ test "entries can't be charged more, less or otherwise than was cleared" {
   expect broken_rule(before, after) == "entries are charged just what is declared"
 }
 
+// Returns the State before and after that clearance is reversed.
+fn around_a_reversal(kind: Str) -> (State, State) {
+  (_, before) = around_a_clearance(kind)
+  var after = copy before
+  send_all(edit after, ["REVERSE D1 wrong entry"])
+  (before, after)
+}
+
 test "a clearance can't be rewritten or removed" {
-  (_, before) = around_a_clearance("returned")
+  (cleared, reversed) = around_a_reversal("returned")
+  before = if each(true, false) { cleared } else { reversed }
   var after = copy before
   match each(0..4) {
-    0 => after.clearances.remove("D1")
+    0 => {
+      after.clearances.remove("D1")
+      after.entries.put("E1", first_entry())
+    }
     1 => _ = after.clearances.update("D1", it => { it.kind = :transferred })
     2 => _ = after.clearances.update("D1", it => { it.date = day(7) })
     else => _ = after.clearances.update("D1", it => { it.clerk = "luis" })
@@ -131,4 +143,37 @@ test "a clearance can't name an entry that isn't stored" {
   var after = copy cleared
   after.entries.remove("E1")
   expect broken_rule(before, after) == "entries are charged just what is declared"
+}
+
+test "a reversal has to give back all that was taken, and nothing is given back without one" {
+  kind = each(Kind.all)
+  (before, reversed) = around_a_reversal(kind.name)
+  var after = copy reversed
+  if each(true, false) {
+    _ = after.entries.update("E1", entry => entry.clear(kind, 1))
+  } else {
+    after.clearances.put("D1", before.clearance("D1"))
+  }
+
+  expect broken_rule(before, after) == "entries are charged just what is declared"
+}
+
+test "a reversal can't be undone or rewritten" {
+  (_, before) = around_a_reversal("returned")
+  var after = copy before
+  if each(true, false) {
+    _ = after.clearances.update("D1", it => { it.reversal = none })
+    _ = after.entries.update("E1", entry => entry.clear(:returned, 10))
+  } else {
+    _ = after.clearances.update("D1", it => { it.reversal = Reversal { clerk: "luis", note: "x" } })
+  }
+
+  expect broken_rule(before, after) == "a clearance's record stays"
+}
+
+test "an entry that a reversed clearance names can't be removed" {
+  (_, before) = around_a_reversal("returned")
+  var after = copy before
+  after.entries.remove("E1")
+  expect broken_rule(before, after) == "a cleared entry stays"
 }

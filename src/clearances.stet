@@ -1,6 +1,6 @@
 // A clearance: one customs document that takes leftover parts off some entries.
 import time { Date }
-import ./values { EntryId, Quantity }
+import ./values { EntryId, Note, Quantity }
 
 pub const max_entries = 500
 
@@ -15,4 +15,7 @@ pub data Clearance {
   date: Date,
   quantities: Map<EntryId, Quantity>,  // in the order that the clerk gave them
   clerk: Text,
+  reversal: Reversal? = none,
 }
+
+pub data Reversal { clerk: Text, note: Note }

@@ -1,5 +1,5 @@
-// The commands that record clearances.
-import ./clearances { Clearance }
+// The commands that record and reverse clearances.
+import ./clearances { Clearance, Reversal }
 import ./rejection { Rejection }
 import ./replies { Reply }
 import ./state { State }
@@ -27,4 +27,18 @@ pub fn clear(edit state: State, document: DocumentId, clearance: Clearance) -> R
 
   state.clearances.insert(document, clearance)
   replies.clearance_reply(document, clearance, state.entries)
+}
+
+pub fn reverse_clearance(edit state: State, document: DocumentId, reversal: Reversal) -> Reply {
+  clearance = state.clearance(document)
+  if clearance.reversal is not none { fail Rejection(:stage, "{document} is already reversed") }
+
+  for id, quantity in clearance.quantities {
+    var entry = state.entries.get(id) else panic("an entry that a clearance names can't be voided")
+    entry.restore(clearance.kind, quantity)
+    state.entries.put(id, entry)
+  }
+
+  state.clearances.put(document, Clearance { ..clearance, reversal })
+  Reply("reversed")
 }

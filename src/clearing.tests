@@ -1,3 +1,4 @@
+import ./clearances { Kind }
 import ./desk { factory, column, match_and_seal, review, send, send_all }
 
 // What an entry's row says of where its parts are.
@@ -115,4 +116,47 @@ test "scrap isn't drawn from paid parts either" {
     SHORT LAMP 2026-03-01 WIRE 0.25
     OK resolving unexplained=1
     """)
+}
+
+test "a reversal reopens the entry, and leaves the record and later declarations standing" {
+  var state = factory()
+  send_all(edit state, ["CLEAR D1 duty_paid 2026-05-01 E1 100"])
+  expect match_and_seal(edit state, "S1").contains("\nTOTAL E3 BOLT exported=40 scrapped=0\n")
+  declaration = send(edit state, "SHOW S1")
+
+  expect send(edit state, "REVERSE D1", clerk: "luis").starts_with("ERR syntax ")
+  expect send(edit state, "REVERSE D1 wrong entry", clerk: "luis") == "OK reversed"
+  expect send(edit state, "REVERSE D1 wrong entry") == "ERR stage D1 is already reversed"
+  expect figures(edit state, "E1") == "exported=0 scrapped=0 remaining=100"
+  expect column(send(edit state, "STOCK BOLT"), "ENTRY") == ["E1", "E3"]
+  expect column(send(edit state, "DEADLINES 2026-06-01"), "NEARING") == ["E1", "E2"]
+  expect send(edit state, "SHOW S1") == declaration
+  expect send(edit state, "CLEARANCE D1") == """
+    CLEARANCE D1 kind=duty_paid date=2026-05-01 by=ana
+    LINE E1 BOLT quantity=100 late=0
+    REVERSED by=luis note=wrong entry
+    OK reversed
+    """
+  expect send(edit state, "VOID E1") == "ERR drawn clearance D1 names E1"
+  expect send(edit state, "CLEAR D1 returned 2026-05-01 E2 1").starts_with("ERR exists ")
+}
+
+test "a reversal gives back what its own clearance took from every entry, and no more" {
+  var state = factory()
+  _ = match_and_seal(edit state, "S1")
+  send_all(edit state, ["CLEAR D1 {each(Kind.all).name} 2026-07-01 E1 1.5 E2 2"])
+  before = send(edit state, "ENTRIES")
+  send_all(edit state, ["CLEAR D2 {each(Kind.all).name} 2026-07-01 E3 7 E2 85 E1 0.000001"])
+  send_all(edit state, ["REVERSE d2 typed twice"])
+  expect send(edit state, "ENTRIES") == before
+}
+
+test "a reversal needs a clearance, and a note such as an explanation would have" {
+  var state = factory()
+  send_all(edit state, ["CLEAR D1 destroyed 2026-05-01 E1 1"])
+  expect send(edit state, "REVERSE D2 wrong") == "ERR missing there is no clearance D2"
+
+  note = each("\u{a0}", "\u{200b}", "a\tb", "x".repeat(201))
+  expect send(edit state, "REVERSE D1 {note}").starts_with("ERR syntax ")
+  expect send(edit state, "REVERSE D1 {"x".repeat(200)}") == "OK reversed"
 }

@@ -1,6 +1,6 @@
 // The requests that write. Each one edits a copy of the State, which is discarded if the request is
 // refused, so a command doesn't have to undo its earlier edits.
-import ./clearances { Clearance }
+import ./clearances { Clearance, Reversal }
 import ./clearing
 import ./drafts
 import ./entries { NewEntry }
@@ -58,6 +58,8 @@ pub fn run(
     :seal(id, code) => sealing.seal(edit state, id, code, clerk, now, warning_days)
     :clear(document, kind, date, quantities) =>
       clearing.clear(edit state, document, Clearance { kind, date, quantities, clerk })
+    :reverse_clearance(document, note) =>
+      clearing.reverse_clearance(edit state, document, Reversal { clerk, note })
   }
 }
 

@@ -78,5 +78,20 @@ pub fn Entry.clear(edit self, kind: Kind, quantity: Quantity) {
   }
 }
 
+// Gives back what `clear` took.
+pub fn Entry.restore(edit self, kind: Kind, quantity: Quantity) {
+  match kind {
+    :returned | :transferred => {
+      @exported -= quantity
+      @remaining += quantity
+    }
+    :destroyed => {
+      @scrapped -= quantity
+      @remaining += quantity
+    }
+    :duty_paid => @paid -= quantity
+  }
+}
+
 // How many days after the deadline `day` is, or 0 if it's in time.
 pub fn Entry.days_late(self, day: Date) -> Int { max(time.days_between(@deadline, day), 0) }

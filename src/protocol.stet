@@ -43,6 +43,7 @@ pub type Command =
   | revise(id: ShipmentId)
   | seal(id: ShipmentId, code: Text)
   | clear(document: DocumentId, kind: Kind, date: Date, quantities: Map<EntryId, Quantity>)
+  | reverse_clearance(document: DocumentId, note: Note)
 
 // Returns the token, or none if the line isn't a LOGIN.
 pub fn parse_login(line: [u8]) -> Text? {
@@ -79,7 +80,7 @@ pub fn parse(line: [u8]) -> Request {
         words.part(),
         words.positive_quantity(),
         words.cause(),
-        words.note(),
+        words.note("where the parts came from"),
       )
     )
     "REVISE" => :command(:revise(words.shipment()))
@@ -88,6 +89,7 @@ pub fn parse(line: [u8]) -> Request {
     "SHIPMENTS" => :query(:shipments(words.next()))
     "CLEAR" =>
       :command(:clear(words.document(), words.kind(), words.date(), parse_quantities(edit words)))
+    "REVERSE" => :command(:reverse_clearance(words.document(), words.note("why it's reversed")))
     "CLEARANCE" => :query(:clearance(words.document()))
     "QUIT" => :quit
     else => fail Rejection(:unknown, "there is no such command")

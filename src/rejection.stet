@@ -10,7 +10,7 @@ pub type Code =
   | drawn     // A sealed declaration draws on the entry, or a clearance names it.
   | dates     // Two dates are in the wrong order.
   | recipe    // No recipe is in force.
-  | stage     // The shipment's stage doesn't allow that.
+  | stage     // The shipment's stage doesn't allow that, or the clearance is already reversed.
   | empty     // The shipment has no batches.
   | mismatch  // The explanation isn't for the quantity that's short.
   | shortage  // A shortage has no explanation.

@@ -86,7 +86,9 @@ pub fn clearance_reply(document: DocumentId, clearance: Clearance, entries: Entr
     rows.push("LINE {id} {entry.part} quantity={amount(quantity)} late={late}")
   }
 
-  Reply { rows, summary: "cleared" }
+  reversal = clearance.reversal else return Reply { rows, summary: "cleared" }
+  rows.push("REVERSED by={reversal.clerk} note={reversal.note}")
+  Reply { rows, summary: "reversed" }
 }
 
 fn clearance_row(document: DocumentId, clearance: Clearance) -> Text {

@@ -76,9 +76,9 @@ pub fn Words.code(edit self) -> Text {
 
 // A note is the rest of the line. A blank one is refused here and not by its type, since a stored
 // declaration that has one must still be readable.
-pub fn Words.note(edit self) -> Note {
+pub fn Words.note(edit self, subject: Str) -> Note {
   if @rest.char_list().all(c => c.is_space() or unicode.is_default_ignorable(c)) {
-    fail expected("a note that says where the parts came from")
+    fail expected("a note that says {subject}")
   }
 
   Note.of(replace(edit @rest, ""))
