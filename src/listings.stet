@@ -39,6 +39,14 @@ pub fn all_shipments(state: State, cursor: Str) -> List<Text> {
   rows_of(page, "SHIPMENTS")
 }
 
+pub fn all_clearances(state: State, cursor: Str) -> List<Text> {
+  page = state.clearances.all().page(cursor, page_size, (document, clearance) => {
+    replies.clearance_row(document, clearance) + replies.reversed_mark(clearance)
+  })
+
+  rows_of(page, "CLEARANCES")
+}
+
 // If there's another page, the last row has the request that gets it.
 fn rows_of(take page: store.Page<Text>, request: Str) -> List<Text> {
   if page.next is some(cursor) { page.items.push("MORE {request} {cursor}") }

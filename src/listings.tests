@@ -51,3 +51,30 @@ test "a long list comes in pages, which leave nothing out" {
     expect not second.contains("MORE")
   }
 }
+
+test "clearances are listed by name, and a reversed one is marked" {
+  var state = desk.factory()
+  expect send(edit state, "CLEARANCES") == "OK end"
+
+  desk.send_all(edit state, ["CLEAR D9 returned 2026-03-01 E1 1 E2 1"], clerk: "luis")
+  desk.send_all(edit state, ["CLEAR D10 duty_paid 2026-04-01 E1 1", "REVERSE D9 typed twice"])
+  expect send(edit state, "CLEARANCES") == """
+    CLEARANCE D10 kind=duty_paid date=2026-04-01 by=ana
+    CLEARANCE D9 kind=returned date=2026-03-01 by=luis reversed
+    OK end
+    """
+}
+
+test "clearances come in pages" {
+  documents = List.filled_by(1_001, i => "D{i.zero_pad(4)}")
+  var state = desk.factory()
+  for document in documents {
+    desk.send_all(edit state, ["CLEAR {document} returned 2026-03-01 E1 0.01"])
+  }
+
+  first = send(edit state, "CLEARANCES")
+  next_request = first.lines()[1_000].strip_prefix("MORE ") else panic("there's no MORE row")
+  expect column(first, "CLEARANCE") == documents[..1_000]
+  expect send(edit state, next_request)
+    == "CLEARANCE D1000 kind=returned date=2026-03-01 by=ana\nOK end"
+}

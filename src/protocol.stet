@@ -20,6 +20,7 @@ pub type Query =
   | shipments(cursor: Text)
   | show(id: ShipmentId)
   | clearance(document: DocumentId)
+  | clearances(cursor: Text)
 
 pub type Command =
   | add_entry(entry: NewEntry)
@@ -91,6 +92,7 @@ pub fn parse(line: [u8]) -> Request {
       :command(:clear(words.document(), words.kind(), words.date(), parse_quantities(edit words)))
     "REVERSE" => :command(:reverse_clearance(words.document(), words.note("why it's reversed")))
     "CLEARANCE" => :query(:clearance(words.document()))
+    "CLEARANCES" => :query(:clearances(words.next()))
     "QUIT" => :quit
     else => fail Rejection(:unknown, "there is no such command")
   }

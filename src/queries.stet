@@ -20,6 +20,7 @@ pub fn run(state: State, query: Query, warning_days: WarningDays) -> Reply {
     :show(id) => show(state, id)
     :clearance(document) =>
       replies.clearance_reply(document, state.clearance(document), state.entries)
+    :clearances(cursor) => listing(listings.all_clearances(state, cursor))
   }
 }
 

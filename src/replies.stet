@@ -91,8 +91,13 @@ pub fn clearance_reply(document: DocumentId, clearance: Clearance, entries: Entr
   Reply { rows, summary: "reversed" }
 }
 
-fn clearance_row(document: DocumentId, clearance: Clearance) -> Text {
+pub fn clearance_row(document: DocumentId, clearance: Clearance) -> Text {
   "CLEARANCE {document} kind={clearance.kind.name} date={clearance.date} by={clearance.clerk}"
+}
+
+// What ends a clearance's row in a list.
+pub fn reversed_mark(clearance: Clearance) -> Text {
+  if clearance.reversal is none { "" } else { " reversed" }
 }
 
 fn quantities(exported: Amount, scrapped: Amount) -> Text {
