@@ -5,7 +5,7 @@ import ./replies
 import ./state { State }
 import ./values { Part }
 
-const page_size = 1_000
+pub const page_size = 1_000
 
 // How many days ahead a deadline counts as near.
 pub type WarningDays = Int where 0 <= it <= 36_500

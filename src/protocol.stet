@@ -21,6 +21,7 @@ pub type Query =
   | show(id: ShipmentId)
   | clearance(document: DocumentId)
   | clearances(cursor: Text)
+  | ledger(id: EntryId, cursor: Text)
 
 pub type Command =
   | add_entry(entry: NewEntry)
@@ -93,6 +94,7 @@ pub fn parse(line: [u8]) -> Request {
     "REVERSE" => :command(:reverse_clearance(words.document(), words.note("why it's reversed")))
     "CLEARANCE" => :query(:clearance(words.document()))
     "CLEARANCES" => :query(:clearances(words.next()))
+    "LEDGER" => :query(:ledger(words.entry(), words.next()))
     "QUIT" => :quit
     else => fail Rejection(:unknown, "there is no such command")
   }

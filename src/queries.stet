@@ -1,4 +1,5 @@
 // The requests that only read.
+import ./ledgers
 import ./listings { WarningDays }
 import ./protocol { Query }
 import ./recipes
@@ -21,6 +22,7 @@ pub fn run(state: State, query: Query, warning_days: WarningDays) -> Reply {
     :clearance(document) =>
       replies.clearance_reply(document, state.clearance(document), state.entries)
     :clearances(cursor) => listing(listings.all_clearances(state, cursor))
+    :ledger(id, cursor) => listing(ledgers.page(state, id, cursor))
   }
 }
 

@@ -8,7 +8,7 @@ import ./entries { Entry }
 import ./recipes { Recipe }
 import ./shipments { Batch, BatchId, Explanation }
 import ./state { Entries }
-import ./values { Amount, DocumentId, Part, ShipmentId }
+import ./values { Amount, DocumentId, EntryId, Part, ShipmentId }
 import ./worksheets { Line, Worksheet }
 
 // The client gets the rows, and then "OK" and the summary.
@@ -93,6 +93,19 @@ pub fn clearance_reply(document: DocumentId, clearance: Clearance, entries: Entr
 
 pub fn clearance_row(document: DocumentId, clearance: Clearance) -> Text {
   "CLEARANCE {document} kind={clearance.kind.name} date={clearance.date} by={clearance.clerk}"
+}
+
+pub fn declared_row(declaration: Declaration, entry: EntryId) -> Text {
+  totals = declaration.totals()
+  total = totals.get(entry) else panic("the declaration draws on the entry")
+  "DECLARED {declaration.worksheet.shipment} date={declaration.worksheet.export_date}"
+    + " {quantities(total.exported, total.scrapped)}"
+}
+
+pub fn cleared_row(document: DocumentId, clearance: Clearance, entry: Entry) -> Text {
+  quantity = clearance.quantities.get(entry.id) else panic("the clearance names the entry")
+  "CLEARED {document} kind={clearance.kind.name} date={clearance.date} quantity={amount(quantity)}"
+    + " late={entry.days_late(clearance.date)}{reversed_mark(clearance)}"
 }
 
 // What ends a clearance's row in a list.

@@ -29,11 +29,21 @@ pub EntryIndexes is store.Indexes<EntryId, Entry> {
 
 pub type Entries = store.Table<EntryId, Entry, store.InMemory, EntryIndexes>
 
-pub data ClearanceIndexes { by_entry: store.Index<EntryId> }
+// This and the index of clearances give an entry's ledger.
+pub data DeclarationIndexes { by_entry: store.Index<(EntryId, Date, ShipmentId)> }
+
+pub DeclarationIndexes is store.Indexes<ShipmentId, Declaration> {
+  fn add_keys(edit self, id: ShipmentId, declaration: Declaration) {
+    export_date = declaration.worksheet.export_date
+    for entry, _ in declaration.totals() { @by_entry.add((entry, export_date, id)) }
+  }
+}
+
+pub data ClearanceIndexes { by_entry: store.Index<(EntryId, Date, DocumentId)> }
 
 pub ClearanceIndexes is store.Indexes<DocumentId, Clearance> {
-  fn add_keys(edit self, _document: DocumentId, clearance: Clearance) {
-    for entry, _ in clearance.quantities { @by_entry.add(entry) }
+  fn add_keys(edit self, document: DocumentId, clearance: Clearance) {
+    for entry, _ in clearance.quantities { @by_entry.add((entry, clearance.date, document)) }
   }
 }
 
@@ -44,7 +54,8 @@ pub type State {
   pub batches: store.Table<(ShipmentId, BatchId), Batch> = store.Table(),
 
   // These are large, are kept for good and are seldom read.
-  pub declarations: store.Table<ShipmentId, Declaration, store.OnDisk> = store.Table(),
+  pub declarations: store.Table<ShipmentId, Declaration, store.OnDisk, DeclarationIndexes> =
+    store.Table(),
   pub clearances: store.Table<DocumentId, Clearance, store.OnDisk, ClearanceIndexes> =
     store.Table(),
 }
@@ -128,9 +139,9 @@ pub fn State.clearance(self, document: DocumentId) -> Clearance {
   @clearances.get(document) else fail Rejection(:missing, "there is no clearance {document}")
 }
 
-// One of the clearances that name the entry, if any does.
+// The earliest clearance that names the entry, if any does.
 pub fn State.clearance_naming(self, id: EntryId) -> DocumentId? {
-  @clearances.all_with_key(it => it.by_entry, id).limit(1).keys().first()
+  @clearances.all_by(it => it.by_entry).under(id).limit(1).keys().first()
 }
 
 pub fn State.shipment(self, id: ShipmentId) -> Shipment {

@@ -1,0 +1,113 @@
+import ./desk { column, factory, match_and_seal, send, send_all }
+
+test "a ledger goes by date, then declarations first, then by name" {
+  var state = factory()
+  send_all(edit state, [
+    "CLEAR D3 duty_paid 2026-06-25 E2 7",
+    "CLEAR D2 destroyed 2026-06-01 E2 2",
+    "CLEAR D1 returned 2026-06-01 E2 5",
+    "CLEAR D4 transferred 2026-04-01 E2 20",
+    "REVERSE D2 typed twice",
+  ])
+  _ = match_and_seal(edit state, "S1")
+  expect send(edit state, "CLEARANCES") == """
+    CLEARANCE D1 kind=returned date=2026-06-01 by=ana
+    CLEARANCE D2 kind=destroyed date=2026-06-01 by=ana reversed
+    CLEARANCE D3 kind=duty_paid date=2026-06-25 by=ana
+    CLEARANCE D4 kind=transferred date=2026-04-01 by=ana
+    OK end
+    """
+  expect send(edit state, "LEDGER E2") == """
+    ENTRY E2 WIRE date=2026-01-10 deadline=2026-06-20 arrived=100 exported=37.5 scrapped=0.5 remaining=62 paid=7 open=55
+    CLEARED D4 kind=transferred date=2026-04-01 quantity=20 late=0
+    DECLARED S1 date=2026-06-01 exported=12.5 scrapped=0.5
+    CLEARED D1 kind=returned date=2026-06-01 quantity=5 late=0
+    CLEARED D2 kind=destroyed date=2026-06-01 quantity=2 late=0 reversed
+    CLEARED D3 kind=duty_paid date=2026-06-25 quantity=7 late=5
+    OK end
+    """
+}
+
+test "a declaration has one row for all of its draws, and only in the ledgers that it charged" {
+  var state = factory()
+  send_all(edit state, ["BATCH S1 LAMP 2026-03-02 1", "IMPORT E BOLT 1 2026-04-01 2026-06-10"])
+  _ = match_and_seal(edit state, "S1")
+  expect send(edit state, "LEDGER e1").lines()[1..]
+    == ["DECLARED S1 date=2026-06-01 exported=44 scrapped=0", "OK end"]
+
+  id = each("E", "E3")
+  expect send(edit state, "LEDGER {id}") == send(edit state, "ENTRY {id}")
+  expect send(edit state, "LEDGER E9") == "ERR missing there is no entry E9"
+}
+
+test "a long ledger comes in pages, each of which begins with the entry" {
+  documents = List.filled_by(1_001, i => "D{i.zero_pad(4)}")
+  var state = factory()
+  for document in documents {
+    send_all(edit state, ["CLEAR {document} returned 2026-03-01 E1 0.01"])
+  }
+
+  entry_row = send(edit state, "ENTRY E1").lines()[0]
+  first = send(edit state, "LEDGER E1")
+  expect first.lines()[0] == entry_row and column(first, "CLEARED") == documents[..1_000]
+
+  next_request = first.lines()[1_001].strip_prefix("MORE ") else panic("there's no MORE row")
+  expect send(edit state, next_request).lines()
+    == [entry_row, "CLEARED D1000 kind=returned date=2026-03-01 quantity=0.01 late=0", "OK end"]
+}
+
+// On each of three days, E1 has two declarations and two clearances, which share their names. The
+// later days have the earlier names.
+fn busy_ledger() -> State {
+  var state = factory()
+  for (name, day) in [("A1", 3), ("A10", 3), ("B", 2), ("B-", 2), ("C/", 1), ("C0", 1)] {
+    send_all(edit state, [
+      "CLEAR {name} destroyed 2026-05-0{day} E2 1 E1 1",
+      "OPEN {name} 2026-05-0{day}",
+      "BATCH {name} LAMP 2026-03-01 1",
+    ])
+    _ = match_and_seal(edit state, name)
+  }
+
+  state
+}
+
+test "wherever a page ends, the next one goes on from there" {
+  state = busy_ledger()
+  size = each(1..=13)
+  var listed = List<Text>(), cursor = ""
+  loop {
+    var rows = page(state, "E1", cursor, size)
+    expect rows.remove(0).starts_with("ENTRY E1 ")
+    next = rows.last()?.strip_prefix("MORE LEDGER E1 ") else {
+      expect 1 <= rows.size <= size
+      listed.append(rows)
+      break
+    }
+
+    expect rows.size == size + 1
+    cursor = next
+    listed.extend(rows[..size])
+  }
+
+  expect listed.map(row => row.split(' ').list()[..2].join(" ")) == [
+    "DECLARED C/", "DECLARED C0", "CLEARED C/", "CLEARED C0",
+    "DECLARED B", "DECLARED B-", "CLEARED B", "CLEARED B-",
+    "DECLARED A1", "DECLARED A10", "CLEARED A1", "CLEARED A10",
+  ]
+}
+
+test "a cursor that isn't this ledger's gets the first page" {
+  var state = busy_ledger()
+  cursor = each(
+    "x",
+    "E1,",
+    "E2,2026-05-02,C,B",
+    "E1,2026-05-32,C,B",
+    "E1,2026-05-02,X,B",
+    "E1,2026-05-02,C,",
+    "E1,2026-05-02,S,{"B".repeat(60_000)}",
+    "E1,2026-05-02,C,B,B",
+  )
+  expect send(edit state, "LEDGER E1 {cursor}") == send(edit state, "LEDGER E1")
+}
