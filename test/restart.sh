@@ -1,5 +1,6 @@
 #!/bin/bash
-# Checks the built server: confirmed work survives a kill, and SIGTERM stops it cleanly.
+# Checks the built server: confirmed work survives a kill, SIGTERM stops it cleanly, and an earlier
+# version's data still loads.
 # The test runner sets PROGRAM and PORT.
 set -e
 trap 'kill "$pid" 2> /dev/null || true' EXIT
@@ -17,6 +18,16 @@ start_server() {
   done
   connect
   expect_reply 'LOGIN ana-0123456789abcdef' 'OK hello ana'
+}
+
+kill_server() {
+  kill -9 "$pid"
+  wait "$pid" 2> /dev/null || true
+}
+
+stop_server() {
+  kill "$pid"
+  wait "$pid" || { echo "it didn't exit cleanly on SIGTERM"; exit 1; }
 }
 
 # Sends the request $1, and exits with an error unless the whole reply matches the pattern $2.
@@ -39,11 +50,41 @@ expect_reply 'BATCH S1 LAMP 2026-03-01 10' 'OK draft'
 expect_reply 'MATCH S1' '*OK ready code=*'
 expect_reply "SEAL S1 ${reply##*=}" '*OK sealed'
 
-kill -9 "$pid"
-wait "$pid" 2> /dev/null || true
+kill_server
 start_server
 expect_reply 'ENTRY E1' '*arrived=100 exported=40 scrapped=0 remaining=60?OK end'
 expect_reply 'SHOW S1' 'DECLARATION S1 *TOTAL E1 BOLT exported=40 scrapped=0?OK sealed'
 
-kill "$pid"
-wait "$pid" || { echo "it didn't exit cleanly on SIGTERM"; exit 1; }
+stop_server
+
+# The last version without clearances saved this, after sealing S1 of `lamp_factory` in
+# src/desk.tests. The replies to SHOW and ENTRIES are the ones that it gave.
+rm -r data
+tar -xzf "$(dirname "$0")/data/before-clearances.tar.gz"
+e1='ENTRY E1 BOLT date=2026-01-10 deadline=2026-06-10 arrived=100 exported=40 scrapped=0 remaining=60'
+e2='ENTRY E2 WIRE date=2026-01-10 deadline=2026-06-20 arrived=100 exported=12.5 scrapped=0.5 remaining=87'
+e3='ENTRY E3 BOLT date=2026-02-01 deadline=2027-02-01 arrived=50 exported=0 scrapped=0 remaining=50'
+declared='DECLARED S1 date=2026-06-01 exported=40 scrapped=0'
+
+start_server
+expect_reply 'SHOW S1' 'DECLARATION S1 sealed=2027-01-07T20:22:13.999Z by=ana
+SHIPMENT S1 export=2026-06-01
+BATCH LAMP 2026-03-01 units=10 recipe=2026-01-01
+NEED BOLT used=40 scrap=0
+DRAW E1 date=2026-01-10 exported=40 scrapped=0
+NEED WIRE used=12.5 scrap=0.5
+DRAW E2 date=2026-01-10 exported=12.5 scrapped=0.5
+TOTAL E1 BOLT exported=40 scrapped=0
+TOTAL E2 WIRE exported=12.5 scrapped=0.5
+OK sealed'
+expect_reply 'ENTRIES' "$e1?$e2?$e3?OK end"
+expect_reply 'LEDGER E1' "$e1?$declared?OK end"
+expect_reply 'LEDGER E3' "$e3?OK end"
+expect_reply 'VOID E1' 'ERR drawn a declaration draws on E1'
+expect_reply 'CLEAR D1 duty_paid 2026-06-11 E1 60' '*OK cleared'
+
+kill_server
+start_server
+cleared='CLEARED D1 kind=duty_paid date=2026-06-11 quantity=60 late=1'
+expect_reply 'LEDGER E1' "$e1 paid=60 open=0?$declared?$cleared?OK end"
+stop_server
