@@ -21,9 +21,14 @@ data ModelEntry {
   arrived: Int,
   exported: Int = 0,
   scrapped: Int = 0,
+  paid: Int = 0,
+  declared: List<LedgerRow> = [],
 }
 
+data LedgerRow { day: Int, name: Text, text: Text }
+
 fn ModelEntry.left(self) -> Int { @arrived - @exported - @scrapped }
+fn ModelEntry.open(self) -> Int { @left() - @paid }
 
 data ModelRecipe { product: Text, since: Int, each: Map<Text, Int> }
 data Shortage { pieces: Int, explanation: Text? }
@@ -53,11 +58,29 @@ fn ModelShipment.unexplained(self) -> Int {
   @batches.sum(batch => batch.shortages.count((_, shortage) => shortage.explanation is none))
 }
 
+data ModelClearance {
+  name: Text,
+  kind: Text,
+  day: Int,
+  clerk: Text,
+  pieces: Map<Text, Int>,
+  reversed_row: Text? = none,
+}
+
+fn ModelClearance.row(self) -> Text {
+  "CLEARANCE {@name} kind={@kind} date={date(@day)} by={@clerk}"
+}
+
+fn ModelClearance.mark(self) -> Text {
+  if @reversed_row is none { "" } else { " reversed" }
+}
+
 data Model {
   millionths_in_piece: Int,
   entries: List<ModelEntry> = [],
   recipes: List<ModelRecipe> = [],
   declarations: Map<Text, List<Text>> = Map(),
+  clearances: List<ModelClearance> = [],
 }
 
 fn Model.amount(self, pieces: Int) -> Text {
@@ -84,7 +107,7 @@ fn Model.recipe(self, product: Str, day: Int) -> ModelRecipe {
 // Returns false if no entry can supply the piece.
 fn Model.take_piece(edit self, part: Str, built: Int, export_day: Int, is_scrap: Bool) -> Bool {
   eligible = @entries.filter(it => {
-    it.part == part and it.day <= built and it.deadline >= export_day and it.left() > 0
+    it.part == part and it.day <= built and it.deadline >= export_day and it.open() > 0
   })
 
   oldest = eligible.min_by(it => (it.day, it.id[..])) else return false
@@ -151,20 +174,94 @@ fn Model.ship(edit self, edit shipment: ModelShipment) -> List<Text> {
   rows
 }
 
+fn Model.remainder(self, entry: ModelEntry) -> Text {
+  paid = if entry.paid > 0 {
+    " paid={@amount(entry.paid)} open={@amount(entry.open())}"
+  } else {
+    ""
+  }
+
+  "remaining={@amount(entry.left())}{paid}"
+}
+
+fn Model.entry_row(self, it: ModelEntry) -> Text {
+  "ENTRY {it.id} {it.part} date={date(it.day)} deadline={date(it.deadline)}"
+    + " arrived={@amount(it.arrived)} {@split(it.exported, it.scrapped)} {@remainder(it)}"
+}
+
 fn Model.entry_rows(self) -> List<Text> {
-  @entries.sorted_by(it => it.id[..]).map(it => {
-    "ENTRY {it.id} {it.part} date={date(it.day)} deadline={date(it.deadline)}"
-      + " arrived={@amount(it.arrived)} {@split(it.exported, it.scrapped)}"
-      + " remaining={@amount(it.left())}"
-  })
+  @entries.sorted_by(it => it.id[..]).map(it => @entry_row(it))
 }
 
 // Every deadline is within 30 days.
 fn Model.deadline_rows(self, day: Int) -> List<Text> {
-  @entries.filter(it => it.left() > 0).sorted_by(it => (it.deadline, it.id[..])).map(it => {
+  @entries.filter(it => it.open() > 0).sorted_by(it => (it.deadline, it.id[..])).map(it => {
     "{if it.deadline < day { "OVERDUE" } else { "NEARING" }} {it.id} {it.part}"
-      + " deadline={date(it.deadline)} days={it.deadline - day} remaining={@amount(it.left())}"
+      + " deadline={date(it.deadline)} days={it.deadline - day} {@remainder(it)}"
   })
+}
+
+// Counts each of the clearance's pieces `step` times, which is -1 to give it back.
+fn Model.count_cleared(edit self, clearance: ModelClearance, step: Int) {
+  for edit entry in @entries {
+    for _ in 0..(clearance.pieces.get(entry.id) else 0) {
+      match clearance.kind {
+        "destroyed" => entry.scrapped += step
+        "duty_paid" => entry.paid += step
+        else => entry.exported += step
+      }
+    }
+  }
+}
+
+// Returns the code of the first bad line, and its entry.
+fn Model.bad_line(self, clearance: ModelClearance) -> (Text, Text)? {
+  for id, pieces in clearance.pieces {
+    entry = @entries.first_where(it => it.id == id) else return ("missing", id)
+    if clearance.day < entry.day { return ("dates", id) }
+    if pieces > entry.open() { return ("excess", id) }
+  }
+
+  none
+}
+
+fn Model.cleared_figures(self, clearance: ModelClearance, entry: ModelEntry) -> Text {
+  late = if clearance.day > entry.deadline { clearance.day - entry.deadline } else { 0 }
+  "quantity={@amount(clearance.pieces.get(entry.id) else 0)} late={late}"
+}
+
+fn Model.clearance_reply(self, clearance: ModelClearance) -> List<Text> {
+  var rows: List<Text> = [clearance.row()]
+  for id, _ in clearance.pieces {
+    entry = @entries.first_where(it => it.id == id) else panic("it can't be voided")
+    rows.push("LINE {id} {entry.part} {@cleared_figures(clearance, entry)}")
+  }
+
+  if clearance.reversed_row is some(row) {
+    rows + [row, "OK reversed"]
+  } else {
+    rows + ["OK cleared"]
+  }
+}
+
+fn Model.ledger_rows(self, entry: ModelEntry) -> List<Text> {
+  cleared = @clearances.filter(it => it.pieces.has(entry.id)).map(it => LedgerRow {
+    day: it.day,
+    name: it.name,
+    text: "CLEARED {it.name} kind={it.kind} date={date(it.day)} {@cleared_figures(it, entry)}"
+      + it.mark(),
+  })
+
+  var rows: List<Text> = [@entry_row(entry)]
+  for day in 1..=31 {
+    for source in [entry.declared, cleared] {
+      for row in source.filter(it => it.day == day).sorted_by(it => it.name[..]) {
+        rows.push(row.text)
+      }
+    }
+  }
+
+  rows
 }
 
 // ## Requests, each made of both the server and the model
@@ -191,9 +288,73 @@ fn void_entry(edit state: State, edit model: Model) {
   at = Sim.below(model.entries.size)
   entry = model.entries[at]
   request = "VOID {entry.id}"
-  if entry.exported + entry.scrapped > 0 { return expect_refusal(edit state, request, "drawn") }
+  if not entry.declared.is_empty() or model.clearances.any(it => it.pieces.has(entry.id)) {
+    return expect_refusal(edit state, request, "drawn")
+  }
+
   send_all(edit state, [request])
   model.entries.remove(at)
+}
+
+// Most lines name an entry that exists, and take either all that's open or a little.
+fn clear(edit state: State, edit model: Model) {
+  var pieces = Map<Text, Int>()
+  for _ in 0..=Sim.below(3) {
+    if model.entries.get(Sim.below(model.entries.size + 1)) is some(entry) {
+      pieces[entry.id] = if Sim.below(4) == 0 { max(entry.open(), 1) } else { 1 + Sim.below(3) }
+    } else {
+      pieces["E{Sim.below(40)}"] = 1
+    }
+  }
+
+  (name, day, clerk) = ("D{Sim.below(30)}", 3 + Sim.below(8), sim.one_of(["ana", "luis"]))
+  kind = sim.one_of(["returned", "transferred", "destroyed", "duty_paid"])
+  clearance = ModelClearance { name, kind, day, clerk, pieces }
+  lines = pieces.map((id, count) => "{id} {model.amount(count)}").join(" ")
+  request = "CLEAR {name} {kind} {date(day)} {lines}"
+  if model.clearances.any(it => it.name == name) {
+    return expect_refusal(edit state, request, "exists")
+  }
+
+  reply = send(edit state, request, clerk)
+  if model.bad_line(clearance) is some((code, id)) {
+    expect reply.starts_with("ERR {code} ") and reply.replace(",", "").split(' ').has(id)
+  } else {
+    expect rows_of(reply) == model.clearance_reply(clearance)
+    model.count_cleared(clearance, 1)
+    model.clearances.push(clearance)
+  }
+}
+
+fn reverse_clearance(edit state: State, edit model: Model) {
+  if model.clearances.is_empty() { return expect_refusal(edit state, "REVERSE D1 x", "missing") }
+  at = Sim.below(model.clearances.size)
+  clearance = model.clearances[at]
+  (clerk, note) = (sim.one_of(["ana", "luis"]), "mistake {Sim.below(9)}")
+  request = "REVERSE {clearance.name} {note}"
+  if clearance.reversed_row is not none { return expect_refusal(edit state, request, "stage") }
+  expect send(edit state, request, clerk) == "OK reversed"
+  model.count_cleared(clearance, -1)
+  model.clearances[at].reversed_row = "REVERSED by={clerk} note={note}"
+}
+
+fn expect_same_records(edit state: State, model: Model) {
+  for entry in model.entries {
+    expect rows_of(send(edit state, "LEDGER {entry.id}")) == model.ledger_rows(entry) + ["OK end"]
+  }
+
+  for it in model.clearances {
+    expect rows_of(send(edit state, "CLEARANCE {it.name}")) == model.clearance_reply(it)
+  }
+
+  listed = model.clearances.sorted_by(it => it.name[..]).map(it => it.row() + it.mark())
+  expect rows_of(send(edit state, "CLEARANCES")) == listed + ["OK end"]
+
+  for part in parts {
+    in_stock = model.entries.filter(it => it.part == part and it.open() > 0)
+    rows = in_stock.sorted_by(it => (it.day, it.id[..])).map(it => model.entry_row(it))
+    expect rows_of(send(edit state, "STOCK {part}")) == rows + ["OK end"]
+  }
 }
 
 // A recipe has from one to all of the parts, in any order.
@@ -331,6 +492,13 @@ fn seal(edit state: State, edit model: Model, shipment: ModelShipment) -> Bool {
   declaration = heading + rows + totals
   expect rows_of(send(edit state, request))
     == declaration + shipped.deadline_rows(shipment.export_day) + ["OK sealed"]
+  for charge in shipped.charges_since(model.entries) {
+    edit entry = shipped.entries.first_where(it => it.id == charge.id) else panic("it was charged")
+    (day, name) = (shipment.export_day, shipment.id)
+    text = "DECLARED {name} date={date(day)} {model.split(charge.exported, charge.scrapped)}"
+    entry.declared.push(LedgerRow { day, name, text })
+  }
+
   model = shipped
   model.declarations[shipment.id] = declaration
   true
@@ -367,11 +535,13 @@ test "the server agrees with a model that draws one piece at a time" (_seed: u64
   for _ in 0..Sim.below(10) { add_entry(edit state, edit model) }
 
   var shipments = List.filled_by(3, i => open(edit state, "S{i}"))
-  for step in 0..100 {
-    match Sim.below(20) {
+  for step in 0..120 {
+    match Sim.below(24) {
       0 => void_entry(edit state, edit model)
       1 => add_recipe(edit state, edit model, sim.one_of(products), since: 1 + Sim.below(5))
       2..=4 => add_entry(edit state, edit model)
+      5..=7 => clear(edit state, edit model)
+      8 => reverse_clearance(edit state, edit model)
       else => {
         edit shipment = shipments[Sim.below(3)]
         if work_on(edit state, edit model, edit shipment) {
@@ -384,6 +554,7 @@ test "the server agrees with a model that draws one piece at a time" (_seed: u64
     expect rows_of(send(edit state, "ENTRIES")) == model.entry_rows() + ["OK end"]
   }
 
+  expect_same_records(edit state, model)
   for id, declaration in model.declarations {
     expect rows_of(send(edit state, "SHOW {id}")) == declaration + ["OK sealed"]
   }
