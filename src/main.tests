@@ -265,3 +265,166 @@ test "whatever fails, a seal happens whole or not at all, and a confirmed one is
     expect is_charged_once()
   })
 }
+
+// ## Clearing
+
+fn bolts_left() -> Text {
+  send("ana", "ENTRY E1").cut_text("arrived=100 ").1?.trim_suffix("\nOK end") else "there's no E1"
+}
+
+test "when two clerks clear the same parts, or use the same name, only one succeeds" {
+  with_stocked_server(() => {
+    (second, code) =
+      each(("D2 returned 2026-06-01 E1 60", "excess"), ("D1 returned 2026-06-01 E1 60", "exists"))
+    requests = [("ana", "CLEAR D1 returned 2026-06-01 E1 60"), ("luis", "CLEAR {second}")]
+    replies = simulate(only: [], () => tasks.map(requests, ((clerk, line)) => send(clerk, line)))
+    expect replies.count(reply => last_line(reply) == "OK cleared") == 1
+    expect replies.count(reply => reply.starts_with("ERR {code} ")) == 1
+    expect is_charged_once()
+  })
+}
+
+test "when a seal races a clearance of the same parts, only one gets them" {
+  with_stocked_server(() => {
+    seal = prepare_shipment("ana", "S1")
+    (sealed, cleared) = simulate(only: [], () => {
+      tasks.all(() => send("ana", seal), () => send("luis", "CLEAR D1 duty_paid 2026-06-01 E1 41"))
+    })
+
+    if last_line(sealed) == "OK sealed" {
+      expect cleared.starts_with("ERR excess")
+      expect bolts_left() == "exported=60 scrapped=0 remaining=40"
+    } else {
+      expect sealed.starts_with("ERR shortage") and last_line(cleared) == "OK cleared"
+      expect bolts_left() == "exported=0 scrapped=0 remaining=100 paid=41 open=59"
+    }
+  })
+}
+
+test "when a clearance races a void, the entry is either named or gone" {
+  with_stocked_server(() => {
+    clear = "CLEAR D1 duty_paid 2026-06-01 E1 1"
+    (cleared, voided) = simulate(only: [], () => {
+      tasks.all(() => send("ana", clear), () => send("luis", "VOID E1"))
+    })
+
+    if voided == "OK voided" {
+      expect cleared.starts_with("ERR missing") and send("ana", "CLEARANCES") == "OK end"
+    } else {
+      expect voided.starts_with("ERR drawn") and last_line(cleared) == "OK cleared"
+    }
+  })
+}
+
+test "when two clerks reverse the same clearance, it's given back once, by the one who did" {
+  with_stocked_server(() => {
+    _ = send("ana", "CLEAR D1 returned 2026-06-01 E1 30\nCLEAR D2 returned 2026-06-01 E1 60")
+    replies = simulate(only: [], () => {
+      tasks.map(["ana", "luis"], clerk => send(clerk, "REVERSE D1 typed twice"))
+    })
+
+    expect replies.sorted() == ["ERR stage D1 is already reversed", "OK reversed"]
+    winner = if replies[0] == "OK reversed" { "ana" } else { "luis" }
+    expect send("ana", "CLEARANCE D1").contains("\nREVERSED by={winner} ")
+    expect is_charged_once()
+  })
+}
+
+// What the server says of the two entries and the clearance in the tests below.
+fn records() -> Text {
+  ["LEDGER E1", "LEDGER E2", "CLEARANCE D1"].map(request => send("ana", request)).join("\n")
+}
+
+const import_wire = "IMPORT E2 WIRE 9 2026-01-10 2026-05-31"
+const clear_both = "CLEAR D1 duty_paid 2026-06-01 E2 9 E1 60"
+
+const before_clearing = """
+  ENTRY E1 BOLT date=2026-01-10 deadline=2027-07-10 arrived=100 exported=0 scrapped=0 remaining=100
+  OK end
+  ENTRY E2 WIRE date=2026-01-10 deadline=2026-05-31 arrived=9 exported=0 scrapped=0 remaining=9
+  OK end
+  ERR missing there is no clearance D1
+  """
+
+const after_clearing = """
+  ENTRY E1 BOLT date=2026-01-10 deadline=2027-07-10 arrived=100 exported=0 scrapped=0 remaining=100 paid=60 open=40
+  CLEARED D1 kind=duty_paid date=2026-06-01 quantity=60 late=0
+  OK end
+  ENTRY E2 WIRE date=2026-01-10 deadline=2026-05-31 arrived=9 exported=0 scrapped=0 remaining=9 paid=9 open=0
+  CLEARED D1 kind=duty_paid date=2026-06-01 quantity=9 late=1
+  OK end
+  CLEARANCE D1 kind=duty_paid date=2026-06-01 by=ana
+  LINE E2 WIRE quantity=9 late=1
+  LINE E1 BOLT quantity=60 late=0
+  OK cleared
+  """
+
+const after_reversing = """
+  ENTRY E1 BOLT date=2026-01-10 deadline=2027-07-10 arrived=100 exported=0 scrapped=0 remaining=100
+  CLEARED D1 kind=duty_paid date=2026-06-01 quantity=60 late=0 reversed
+  OK end
+  ENTRY E2 WIRE date=2026-01-10 deadline=2026-05-31 arrived=9 exported=0 scrapped=0 remaining=9
+  CLEARED D1 kind=duty_paid date=2026-06-01 quantity=9 late=1 reversed
+  OK end
+  CLEARANCE D1 kind=duty_paid date=2026-06-01 by=ana
+  LINE E2 WIRE quantity=9 late=1
+  LINE E1 BOLT quantity=60 late=0
+  REVERSED by=ana note=wrong entry
+  OK reversed
+  """
+
+// Sends the request under each fault in turn, and sends it again if it didn't go through.
+fn expect_whole_or_nothing(request: Str, confirmation: Str, before: Str, after: Str) {
+  reply = simulate(() => send("ana", request))
+
+  scenarios.wait(10s)  // If its connection was cut, it may still be on its way to the disk.
+  reconnect("ana")
+  if records() == before {
+    expect last_line(reply) != confirmation
+    expect last_line(send("ana", request)) == confirmation
+  } else {
+    expect not reply.starts_with("ERR down")
+  }
+
+  expect records() == after
+}
+
+test "whatever fails, a clearance happens whole or not at all, and a confirmed one is kept" {
+  with_stocked_server(() => {
+    expect send("ana", import_wire) == "OK imported"
+    expect_whole_or_nothing(clear_both, "OK cleared", before_clearing, after_clearing)
+  })
+}
+
+test "whatever fails, a reversal happens whole or not at all, and a confirmed one is kept" {
+  with_stocked_server(() => {
+    expect last_line(send("ana", "{import_wire}\n{clear_both}")) == "OK cleared"
+    expect_whole_or_nothing(
+      "REVERSE D1 wrong entry",
+      "OK reversed",
+      after_clearing,
+      after_reversing,
+    )
+  })
+}
+
+test "a ledger is the same after a power failure" {
+  with_server(() => {
+    clearances: List<Text> = [
+      "CLEAR D3 duty_paid 2026-06-25 E2 7",
+      "CLEAR D2 destroyed 2026-06-01 E2 2",
+      "CLEAR D1 returned 2026-06-01 E2 5",
+      "CLEAR D4 transferred 2026-04-01 E2 20",
+      "REVERSE D2 typed twice",
+    ]
+    for line in desk.lamp_factory + clearances { expect not send("ana", line).starts_with("ERR") }
+    expect last_line(send("ana", seal_request("S1", send("ana", "MATCH S1")))) == "OK sealed"
+    ledger = send("ana", "LEDGER E2")
+    expect ledger.lines().size == 7
+
+    power_loss()
+    start([])
+    reconnect("ana")
+    expect send("ana", "LEDGER E2") == ledger
+  })
+}
