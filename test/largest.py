@@ -1,5 +1,5 @@
 #!/usr/bin/env python3
-"""Seals the largest shipments that the limits allow on the built server, with many clerks at once.
+"""Runs the largest shipments and clearances on the built server, with many clerks at once.
 
 The test runner sets PROGRAM and PORT. With --slow, it also runs the cases that take minutes.
 """
@@ -12,6 +12,7 @@ from concurrent.futures import ThreadPoolExecutor
 
 TOKEN = "ana-0123456789abcdef"
 MAX_BATCHES, MAX_PARTS, MAX_SIZE = 500, 500, 100_000
+MAX_ENTRIES, PAGE_SIZE = 500, 1_000
 
 
 def name(prefix, number):
@@ -78,6 +79,8 @@ def most_needs(clerk):
     rows = seal(clerk, "NEEDS")
     assert count(rows, "NEED") + count(rows, "DRAW") == MAX_SIZE
     assert clerk.ask(f"ENTRY {parts[-1]}")[0].endswith(f"remaining={1000 - batches}")
+    declared = f"DECLARED NEEDS date=2026-06-01 exported={batches} scrapped=0"
+    assert clerk.ask(f"LEDGER {parts[-1]}")[1:] == [declared, "OK end"]
     return rows
 
 
@@ -90,6 +93,7 @@ def most_draws(clerk):
     ask_together([f"BATCH DRAWS {product} 2026-03-01 {units}" for product in products])
     rows = seal(clerk, "DRAWS")
     assert count(rows, "TOTAL") == entries and clerk.ask(f"STOCK {part}") == ["OK end"]
+    assert count(clerk.ask(f"LEDGER {name('B', entries - 1)}"), "DECLARED") == 1
     return rows
 
 
@@ -101,6 +105,30 @@ def most_explanations(clerk):
     ask_together([f"EXPLAIN SHORT {shortage} duty_paid {'x' * 200}" for shortage in shortages])
     rows = seal(clerk, "SHORT")
     assert count(rows, "EXPLAINED") == MAX_SIZE
+    return rows
+
+
+def largest_clearances(clerk):
+    """Records more than a page of them, and reverses one."""
+    entries = [name("L", i) for i in range(MAX_ENTRIES)]
+    documents = [name("D", i) for i in range(PAGE_SIZE + 1)]
+    lines = " ".join(f"{entry} 999000999.000999" for entry in entries)
+    ask_together([f"IMPORT {entry} {entry} {10**12} 2026-01-01 2026-06-30" for entry in entries])
+    ask_together([f"CLEAR {document} duty_paid 2026-07-01 {lines}" for document in documents])
+    assert clerk.ask(f"ENTRY {entries[-1]}")[0].endswith("paid=999999999999.999999 open=0.000001")
+    clerk.ask(f"REVERSE {documents[-1]} {'x' * 200}")
+    return read_clearances(clerk)
+
+
+def read_clearances(clerk):
+    rows = clerk.ask(f"CLEARANCE {name('D', PAGE_SIZE)}", "OK reversed")
+    assert count(rows, "LINE") == MAX_ENTRIES
+    for request, kind in [("CLEARANCES", "CLEARANCE"), (f"LEDGER {name('L', 0)}", "CLEARED")]:
+        first = clerk.ask(request)
+        second = clerk.ask(first[-2].removeprefix("MORE "))
+        assert (count(first, kind), count(second, kind)) == (PAGE_SIZE, 1)
+        assert second[-2].endswith(" reversed")
+        rows += first + second
     return rows
 
 
@@ -122,3 +150,6 @@ if "--slow" in sys.argv:
 sealed = run_server(lambda clerk: {shipment: case(clerk) for shipment, case in cases.items()})
 shown = run_server(lambda clerk: {shipment: clerk.ask(f"SHOW {shipment}") for shipment in cases})
 assert shown == sealed, "a declaration changed after a restart"
+
+cleared = run_server(largest_clearances)
+assert run_server(read_clearances) == cleared, "a clearance changed after a restart"
