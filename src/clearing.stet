@@ -1,17 +1,40 @@
 // The commands that record and reverse clearances.
 import ./clearances { Clearance, Reversal }
+import ./guarantees { can_be_cleared, clears, is_cleared, reverses }
 import ./rejection { Rejection }
 import ./replies { Reply }
 import ./state { State }
-import ./values { DocumentId }
+import ./values { DocumentId, EntryId }
 
 // The first bad line decides how the clearance is refused.
 pub fn clear(edit state: State, document: DocumentId, clearance: Clearance) -> Reply {
+  spec before = old state
+
+  proved require clearance.reversal is none
+  claim succeeds
+    == (before.clearances.row(document) is none and can_be_cleared(before.entries, clearance))
+  claim if succeeds {
+    clears(before, state, document) and identical(state.clearances.row(document), some(clearance))
+  }
+
   if state.clearances.has(document) {
     fail Rejection(:exists, "clearance {document} already exists")
   }
 
   for id, quantity in clearance.quantities {
+    invariant identical(state, State { ..before, entries: state.entries })
+    invariant every other: EntryId {
+      (was, now) = (before.entries.row(other), state.entries.row(other))
+      if clearance.quantities.get(other) is some(taken) and not _rest.has(other) {
+        is_cleared(was, now, clearance.kind, taken.units)
+          and was is some(entry)
+          and entry.date <= clearance.date
+          and taken <= entry.open()
+      } else {
+        now == was
+      }
+    }
+
     var entry = state.entry(id)
     if clearance.date < entry.date {
       fail Rejection(:dates, "{document} is dated before entry {id}, of {entry.date}")
@@ -30,10 +53,27 @@ pub fn clear(edit state: State, document: DocumentId, clearance: Clearance) -> R
 }
 
 pub fn reverse_clearance(edit state: State, document: DocumentId, reversal: Reversal) -> Reply {
+  spec before = old state
+
+  claim succeeds == (before.clearances.row(document) is some(was) and was.reversal is none)
+  claim if succeeds {
+    reverses(before, state, document) and state.clearances.row(document)?.reversal == some(reversal)
+  }
+
   clearance = state.clearance(document)
   if clearance.reversal is not none { fail Rejection(:stage, "{document} is already reversed") }
 
   for id, quantity in clearance.quantities {
+    invariant identical(state, State { ..before, entries: state.entries })
+    invariant every other: EntryId {
+      (was, now) = (before.entries.row(other), state.entries.row(other))
+      if clearance.quantities.get(other) is some(taken) and not _rest.has(other) {
+        is_cleared(now, was, clearance.kind, taken.units)
+      } else {
+        now == was
+      }
+    }
+
     var entry = state.entries.get(id) else panic("an entry that a clearance names can't be voided")
     entry.restore(clearance.kind, quantity)
     state.entries.put(id, entry)

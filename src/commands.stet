@@ -4,7 +4,9 @@ import ./clearances { Clearance, Reversal }
 import ./clearing
 import ./drafts
 import ./entries { NewEntry }
-import ./guarantees { charges_nothing, names_agree, seals, stages_agree, was_reviewed }
+import ./guarantees {
+  charges_nothing, clears, names_agree, reverses, seals, stages_agree, was_reviewed,
+}
 import ./listings { WarningDays }
 import ./matching
 import ./protocol { Command }
@@ -23,11 +25,22 @@ pub fn run(
   warning_days: WarningDays,
 ) -> Reply {
   claim if succeeds {
-    if command is :seal(id, _) {
-      seals(old state, state, id)
-    } else {
-      charges_nothing(old state, state)
+    match command {
+      :seal(id, _) => seals(old state, state, id)
+      :clear(document, _, _, _) => clears(old state, state, document)
+      :reverse_clearance(document, _) => reverses(old state, state, document)
+      else => charges_nothing(old state, state)
     }
+  }
+
+  // A clearance or a reversal is recorded as it was asked for, in its clerk's name.
+  claim if succeeds and command is :clear(document, kind, date, quantities) {
+    state.clearances.row(document) is some(recorded)
+      and identical(recorded, Clearance { kind, date, quantities, clerk })
+  }
+
+  claim if succeeds and command is :reverse_clearance(document, note) {
+    state.clearances.row(document)?.reversal == some(Reversal { clerk, note })
   }
 
   claim if succeeds and command is :seal(id, code) {
@@ -75,7 +88,7 @@ fn void_entry(edit state: State, id: EntryId) -> Reply {
     fail Rejection(:drawn, "clearance {document} names {id}")
   }
 
-  if entry.remaining != entry.arrived { fail Rejection(:drawn, "a declaration draws on {id}") }
+  if entry.open() != entry.arrived { fail Rejection(:drawn, "a declaration draws on {id}") }
   state.entries.remove(id)
   Reply("voided")
 }

@@ -3,13 +3,15 @@
 import codec
 import sha256
 import time { Date }
+import ./clearances { Clearance, Kind }
 import ./declarations { Declaration }
+import ./entries { Entry }
 import ./recipes { Recipe, Recipes }
 import ./replies
 import ./shipments { Batch, BatchId }
 import ./state { Entries, State }
 import ./stock { Allocation, Need, exported_by, may_supply, scrapped_by }
-import ./values { EntryId, Part, Product, ShipmentId }
+import ./values { DocumentId, EntryId, Part, Product, ShipmentId }
 import ./worksheets { MatchedBatch, Worksheet }
 
 // ## Rule 3: every shortage is explained
@@ -150,7 +152,7 @@ pub spec fn is_drawn_oldest_first(
         and may_supply(entry, allocation.need, export_date)
         and (allocation.short > 0
           or allocation.draws.any(draw => (entry.date, id) < (draw.entry_date, draw.entry))) {
-      exported_from(so_far, id) + scrapped_from(so_far, id) == entry.open().units
+      exported_from(so_far, id) + scrapped_from(so_far, id) == open_in(entry)
     }
   }
 }
@@ -159,9 +161,12 @@ pub spec fn is_drawn_oldest_first(
 pub spec fn fit(allocations: [Allocation], entries: Entries) -> Bool {
   every id: EntryId {
     exported_from(allocations, id) + scrapped_from(allocations, id)
-      <= (entries.row(id)?.open() else 0).units
+      <= if entries.row(id) is some(entry) { open_in(entry) } else { 0 }
   }
 }
+
+// What's open in an entry, in millionths.
+pub spec fn open_in(entry: Entry) -> Int { entry.remaining.units - entry.paid.units }
 
 // What the allocations take from one entry, in millionths.
 pub spec fn exported_from(allocations: [Allocation], id: EntryId) -> Int {
@@ -172,11 +177,12 @@ pub spec fn scrapped_from(allocations: [Allocation], id: EntryId) -> Int {
   allocations.sum(allocation => scrapped_by(allocation.draws, id))
 }
 
-// ## Rule 6: entries are charged just what is declared
+// ## Rule 6: entries are charged just what is declared and cleared
 
 // The change adds a right declaration for this shipment, which had none, and charges its draws.
 pub spec fn seals(before: State, after: State, id: ShipmentId) -> Bool {
   before.declarations.row(id) is none
+    and identical(after.clearances, before.clearances)
     and after.declarations.differs_only_at(before.declarations, id)
     and after.declarations.row(id) is some(declaration)
     and declaration.worksheet.shipment == id
@@ -202,13 +208,89 @@ pub spec fn are_charged(before: State, after: State, allocations: [Allocation]) 
   }
 }
 
-// The change leaves the declarations alone, and so charges and refunds nothing.
+// The change leaves the declarations and the clearances alone, and so charges and refunds nothing.
 pub spec fn charges_nothing(before: State, after: State) -> Bool {
-  identical(after.declarations, before.declarations) and every id: EntryId {
+  keeps_records = identical(after.declarations, before.declarations)
+    and identical(after.clearances, before.clearances)
+
+  keeps_records and every id: EntryId {
     (was, now) = (before.entries.row(id), after.entries.row(id))
     (now?.exported else 0) == (was?.exported else 0)
       and (now?.scrapped else 0) == (was?.scrapped else 0)
+      and (now?.paid else 0) == (was?.paid else 0)
   }
+}
+
+// ## Rules 6 and 8: a clearance takes what it says, and a reversal gives that back
+
+// The change adds a clearance under a new name, and takes each of its lines from what's open.
+pub spec fn clears(before: State, after: State, document: DocumentId) -> Bool {
+  before.clearances.row(document) is none
+    and identical(after.declarations, before.declarations)
+    and after.clearances.differs_only_at(before.clearances, document)
+    and after.clearances.row(document) is some(clearance)
+    and clearance.reversal is none
+    and can_be_cleared(before.entries, clearance)
+    and differ_by(before.entries, after.entries, clearance)
+}
+
+// The change reverses a clearance that stood, and otherwise leaves its record alone.
+pub spec fn reverses(before: State, after: State, document: DocumentId) -> Bool {
+  before.clearances.row(document) is some(was)
+    and was.reversal is none
+    and identical(after.declarations, before.declarations)
+    and after.clearances.differs_only_at(before.clearances, document)
+    and after.clearances.row(document) is some(now)
+    and now.reversal is not none
+    and identical(now, Clearance { ..was, reversal: now.reversal })
+    and differ_by(after.entries, before.entries, was)
+}
+
+// Each line names an entry that had arrived by the document's date, and has that much open.
+pub spec fn can_be_cleared(entries: Entries, clearance: Clearance) -> Bool {
+  every id, quantity in clearance.quantities {
+    entries.row(id) is some(entry)
+      and entry.date <= clearance.date
+      and quantity.units <= open_in(entry)
+  }
+}
+
+// `cleared` is `uncleared` with the clearance's lines counted, and has no other difference.
+pub spec fn differ_by(uncleared: Entries, cleared: Entries, clearance: Clearance) -> Bool {
+  every id: EntryId {
+    if clearance.quantities.get(id) is some(quantity) {
+      is_cleared(uncleared.row(id), cleared.row(id), clearance.kind, quantity.units)
+    } else {
+      cleared.row(id) == uncleared.row(id)
+    }
+  }
+}
+
+pub spec fn is_cleared(uncleared: Entry?, cleared: Entry?, kind: Kind, units: Int) -> Bool {
+  uncleared is some(was)
+    and cleared is some(now)
+    and (now.id, now.part, now.date, now.deadline, now.arrived)
+      == (was.id, was.part, was.date, was.deadline, was.arrived)
+    and now.exported.units == was.exported.units + as_exported(kind, units)
+    and now.scrapped.units == was.scrapped.units + as_scrapped(kind, units)
+    and now.paid.units == was.paid.units + as_paid(kind, units)
+}
+
+spec fn as_exported(kind: Kind, units: Int) -> Int {
+  if kind is :returned | :transferred { units } else { 0 }
+}
+
+spec fn as_scrapped(kind: Kind, units: Int) -> Int {
+  if kind is :destroyed { units } else { 0 }
+}
+
+spec fn as_paid(kind: Kind, units: Int) -> Int {
+  if kind is :duty_paid { units } else { 0 }
+}
+
+// What a clearance takes from one entry, in millionths. A reversed one takes nothing.
+spec fn taken_by(clearance: Clearance, id: EntryId) -> Int {
+  if clearance.reversal is none { (clearance.quantities.get(id) else 0).units } else { 0 }
 }
 
 // ## Rule 7: a clerk seals only what they reviewed
@@ -225,14 +307,20 @@ pub spec fn was_reviewed(declaration: Declaration, clerk: Str, code: Str) -> Boo
 
 // ## What's true of a new server, and stays true after every change
 
-// Each entry's figures are the sums of all that the declarations have ever drawn on it.
+// Each entry's figures are the sums of all that the declarations have ever drawn on it, and all
+// that the unreversed clearances take.
 pub spec fn books_agree(state: State) -> Bool {
   every id: EntryId {
     entry = state.entries.row(id)
-    (entry?.exported else 0).units
-        == state.declarations.sum(it => exported_from(allocations_of(it.worksheet.batches), id))
-      and (entry?.scrapped else 0).units
-        == state.declarations.sum(it => scrapped_from(allocations_of(it.worksheet.batches), id))
+    exported = state.declarations.sum(it => exported_from(allocations_of(it.worksheet.batches), id))
+      + state.clearances.sum(it => as_exported(it.kind, taken_by(it, id)))
+    scrapped = state.declarations.sum(it => scrapped_from(allocations_of(it.worksheet.batches), id))
+      + state.clearances.sum(it => as_scrapped(it.kind, taken_by(it, id)))
+    paid = state.clearances.sum(it => as_paid(it.kind, taken_by(it, id)))
+
+    (entry?.exported else 0).units == exported
+      and (entry?.scrapped else 0).units == scrapped
+      and (entry?.paid else 0).units == paid
   }
 }
 

@@ -6,7 +6,9 @@ import ./audit
 import ./clearances { Clearance }
 import ./declarations { Declaration }
 import ./entries { Entry }
-import ./guarantees { books_agree, charges_nothing, names_agree, seals, stages_agree }
+import ./guarantees {
+  books_agree, charges_nothing, clears, names_agree, reverses, seals, stages_agree,
+}
 import ./recipes { Recipes }
 import ./rejection { Rejection }
 import ./shipments { Action, Batch, BatchId, Shipment }
@@ -86,6 +88,10 @@ pub State is saved_state.Stored {
     if not tx.skips_proof {
       proved require charges_nothing(before, after)
         or any id: ShipmentId { seals(before, after, id) }
+        or any document: DocumentId {
+          clears(before, after, document) or reverses(before, after, document)
+        }
+
       proved require if books_agree(before) { books_agree(after) }
       proved require if names_agree(before) { names_agree(after) }
       proved require if stages_agree(before) { stages_agree(after) }
