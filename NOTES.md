@@ -1,7 +1,8 @@
 # Notes
 
 ## Open questions about the spec
-- **Should parts whose duty was paid be used up by a shortage that's explained as `duty_paid`?** We assume not. An explanation draws on no entry, so paid parts count as remaining for good, and nothing compares the two figures.
+- **What should happen when an entry's true figures contradict what's been declared or cleared?** The ticket lets `AMEND` replace any values, but rules 1 and 2 outrank it. So it's refused with `ERR excess` for less than the entry has exported, scrapped and paid, and with `ERR dates` for a date after a sealed build that drew on it, or after a clearance that names it. Reversing a clearance frees its quantity but not its date, since its record still names the entry. Nothing undoes a declaration, so some slips can't be mended.
+- **May a deadline be amended to before the export date of a declaration that drew on the entry?** We assume so, since the earlier deadline is the true one. The declaration stands, and nothing marks it as late.
 
 ## Rules that must always hold
 1. For every import entry, what was exported, what was scrapped and what remains add up to exactly what arrived, and what's paid is never more than what remains.
@@ -13,10 +14,14 @@
 7. A clerk seals only the figures that they reviewed, and a sealed declaration never changes.
 8. A clearance is recorded whole or not at all. It can be reversed once, which gives back all that it took. Its record stays for good, and so does every entry that it names.
 9. Data that an earlier version saved still loads, and gives the same answers.
+10. An amendment changes no other entry, and never changes its own entry's part or what it has exported, scrapped or paid. An accepted one survives a restart, and a refused one changes nothing.
 
 ## Other rules
 - An entry is for one part. A customs document with several lines is recorded as one entry for each, such as `26-3801-6000123/1`.
-- An entry that's been drawn on or cleared can't be corrected or extended. It's closed by clearing what's open.
+- An entry's quantity, date and deadline can be amended any number of times, even after it's been drawn on or cleared. No history of amendments is kept.
+- Matching, clearing, `STOCK`, the deadline lists and every clearance's `late` go by the amended values. A used-up entry whose quantity is raised is open again.
+- An amendment whose quantity is too small and whose date is too late gets `ERR excess`.
+- An entry that's been drawn on or cleared is closed by clearing what's open.
 - An entry whose deadline is before a shipment's export date isn't eligible for it. It stays on the deadline list as overdue, and may still be cleared.
 - An entry dated on the build day is eligible, and so is one whose deadline is the export date. A deadline can't be before its entry's date.
 - Entries with the same date are drawn on in the order of their names, compared as text.
@@ -28,6 +33,7 @@
 - Scrap is declared for each shipment. If one build is split over two and both declare its scrap, it's drawn twice.
 - Scrap has to be of a part in the batch's recipe. Once declared, it's drawn even if a corrected recipe drops that part.
 - A clerk's signed note explains a shortage. It's printed on the declaration, and draws on no entry.
+- A shortage explained as `duty_paid` isn't compared with paid parts, since its duty may have been paid on an import that was never recorded here.
 - An explanation or a reversal needs a note, which can't be only spaces or invisible characters.
 - An explanation covers a whole shortage. It lapses at the first match that finds a different quantity short.
 - Explaining a shortage of a ready shipment again replaces the explanation, and takes the shipment back to resolving.
@@ -35,8 +41,8 @@
 - A clearance that's both malformed and over 500 entries gets `ERR syntax`.
 - A clearance may have the same name as an entry or a shipment.
 - A clearance takes from what's open when it's recorded, whatever its date.
-- Declarations that were sealed before a reversal stand, even if they passed over an older entry that it reopens.
+- Declarations that were sealed before a reversal or an amendment stand, even if they passed over an entry that's now older and open. Their `DRAW` rows keep the dates that the entries had then.
 - A deadline is nearing within 30 days of the export date, unless the operator changes that number.
 - The deadline list has only entries with something open, most urgent first. It isn't part of the declaration, so `SHOW` doesn't repeat it.
-- Every clerk may do everything, to any shipment or clearance. Explanations, seals, clearances and reversals carry the clerk's name.
+- Every clerk may do everything, to any entry, shipment or clearance. Explanations, seals, clearances and reversals carry the clerk's name.
 - A clerk who is silent for 30 minutes is disconnected, and loses nothing.
