@@ -72,11 +72,10 @@ pub fn draws_are_eligible(before: State, after: State) -> Bool {
   })
 }
 
-pub fn arrivals_are_fixed(before: State, after: State) -> Bool {
+pub fn parts_are_fixed(before: State, after: State) -> Bool {
   after.entries.all_changes(before.entries, (_, old_entry, new_entry) => {
     (some(was), some(now)) = (old_entry, new_entry) else return true
-    (was.part, was.arrived, was.date, was.deadline)
-      == (now.part, now.arrived, now.date, now.deadline)
+    was.part == now.part
   })
 }
 

@@ -5,7 +5,7 @@ import ./clearances { Kind, Reversal }
 import ./desk { review, send_all, state_after }
 import ./entries { Entry }
 import ./shipments { Shipment }
-import ./values { Part, Quantity }
+import ./values { Part }
 
 // Returns the State before and after a seal that exports 40 bolts from E1 and scraps 2.
 fn around_a_seal() -> (State, State) {
@@ -31,13 +31,8 @@ fn broken_rule(before: State, after: State) -> Text {
 
 fn day(month: Int) -> Date { Date.of(2026, month, 10) else panic("that's a month") }
 
-fn first_entry(
-  part: Part = "BOLT",
-  arrived: Quantity = 100,
-  month: Int = 1,
-  due: Int = 12,
-) -> Entry {
-  Entry("E1", part, arrived, day(month), day(due)) catch _ { panic("the dates are in order") }
+fn first_entry(part: Part = "BOLT", month: Int = 1, due: Int = 12) -> Entry {
+  Entry("E1", part, 100, day(month), day(due)) catch _ { panic("the dates are in order") }
 }
 
 test "entries can't be charged more, less or otherwise than was declared" {
@@ -70,11 +65,11 @@ test "a declaration can't draw on a stored entry that wasn't eligible" {
   expect broken_rule(before, after) == "draws are on eligible entries"
 }
 
-test "what arrived can't be rewritten" {
+test "an entry's part can't be rewritten" {
   (before, _) = around_a_seal()
   var after = copy before
-  after.entries.put("E1", each(first_entry(arrived: 101), first_entry(month: 2)))
-  expect broken_rule(before, after) == "what arrived never changes"
+  after.entries.put("E1", first_entry(part: "NUT"))
+  expect broken_rule(before, after) == "an entry's part never changes"
 }
 
 test "a sealed shipment can't be reopened, or lose its declaration" {

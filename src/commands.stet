@@ -1,5 +1,6 @@
 // The requests that write. Each one edits a copy of the State, which is discarded if the request is
 // refused, so a command doesn't have to undo its earlier edits.
+import ./amending
 import ./clearances { Clearance, Reversal }
 import ./clearing
 import ./drafts
@@ -52,6 +53,7 @@ pub fn run(
 
   match command {
     :add_entry(entry) => add_entry(edit state, entry)
+    :amend_entry(id, amendment) => amending.amend(edit state, id, amendment)
     :void_entry(id) => void_entry(edit state, id)
     :set_recipe(product, since, recipe) => {
       is_correction = state.recipes.has((product, since))

@@ -1,5 +1,6 @@
 // A sealed declaration. It has its own copy of every figure, so correcting a recipe later doesn't
 // affect it.
+import time { Date }
 import server/store
 import ./guarantees { allocations_of, exported_from, scrapped_from }
 import ./rejection { Rejection }
@@ -33,6 +34,16 @@ pub fn Declaration.new(take worksheet: Worksheet, clerk: Str, now: Moment) -> De
   }
 
   Declaration { worksheet, sealed_by: clerk, sealed_at: now }
+}
+
+// The build day of a batch that was built before `day` and draws on the entry, if there is one.
+pub fn Declaration.build_before(self, day: Date, entry: EntryId) -> Date? {
+  found = @worksheet.batches.first_where(batch => {
+    batch.id.built < day
+      and batch.lines.any(line => line.allocation.draws.any(draw => draw.entry == entry))
+  })
+
+  found?.id.built
 }
 
 // All that a declaration takes from one entry.

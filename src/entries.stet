@@ -29,15 +29,29 @@ pub fn Entry.new(id: EntryId, part: Part, arrived: Quantity, date: Date, deadlin
   claim succeeds == (date <= deadline)
   claim if succeeds { result.arrived == arrived and result.open() == arrived }
 
+  check_deadline(date, deadline)
+  Entry { id, part, date, deadline, arrived, exported: 0, scrapped: 0, remaining: arrived }
+}
+
+// What a clerk should have typed when they imported an entry.
+pub data Amendment { arrived: Quantity, date: Date, deadline: Date } where date <= deadline
+
+pub fn Amendment.new(arrived: Quantity, date: Date, deadline: Date) -> Amendment {
+  check_deadline(date, deadline)
+  Amendment { arrived, date, deadline }
+}
+
+fn check_deadline(date: Date, deadline: Date) {
   if deadline < date {
     fail Rejection(:dates, "the deadline is before the entry's date")
   }
-
-  Entry { id, part, date, deadline, arrived, exported: 0, scrapped: 0, remaining: arrived }
 }
 
 // Shipments and clearances take only from this.
 pub fn Entry.open(self) -> Quantity { @remaining - @paid }
+
+// What shipments and clearances have taken so far.
+pub fn Entry.taken(self) -> Quantity { @exported + @scrapped + @paid }
 
 pub fn Entry.is_eligible(self, part: Part, built: Date, export_date: Date) -> Bool {
   @part == part and @date <= built and export_date <= @deadline
@@ -91,6 +105,16 @@ pub fn Entry.restore(edit self, kind: Kind, quantity: Quantity) {
     }
     :duty_paid => @paid -= quantity
   }
+}
+
+pub fn Entry.amend(edit self, amendment: Amendment) {
+  require @taken() <= amendment.arrived
+  proved require @taken() <= amendment.arrived
+
+  @date = amendment.date
+  @deadline = amendment.deadline
+  @arrived = amendment.arrived
+  @remaining = amendment.arrived - @exported - @scrapped
 }
 
 // How many days after the deadline `day` is, or 0 if it's in time.

@@ -1,7 +1,7 @@
 // Parses a line into a request. README.md lists the commands.
 import time { Date }
 import ./clearances { Kind }
-import ./entries { Entry, NewEntry }
+import ./entries { Amendment, Entry, NewEntry }
 import ./recipes { Recipe }
 import ./rejection { Rejection }
 import ./shipments { BatchId, Cause }
@@ -25,6 +25,7 @@ pub type Query =
 
 pub type Command =
   | add_entry(entry: NewEntry)
+  | amend_entry(id: EntryId, amendment: Amendment)
   | void_entry(id: EntryId)
   | set_recipe(product: Product, since: Date, recipe: Recipe)
   | open(id: ShipmentId, export_date: Date)
@@ -59,6 +60,7 @@ pub fn parse(line: [u8]) -> Request {
   var words = Words(line.utf8() else fail Rejection(:unknown, "a request has to be UTF-8"))
   request: Request = match words.next().upper_ascii() {
     "IMPORT" => :command(:add_entry(parse_entry(edit words)))
+    "AMEND" => :command(:amend_entry(words.entry(), parse_amendment(edit words)))
     "VOID" => :command(:void_entry(words.entry()))
     "ENTRY" => :query(:entry(words.entry()))
     "ENTRIES" => :query(:entries(words.next()))
@@ -105,6 +107,10 @@ pub fn parse(line: [u8]) -> Request {
 
 fn parse_entry(edit words: Words) -> NewEntry {
   Entry(words.entry(), words.part(), words.positive_quantity(), words.date(), words.date())
+}
+
+fn parse_amendment(edit words: Words) -> Amendment {
+  Amendment(words.positive_quantity(), words.date(), words.date())
 }
 
 fn parse_recipe(edit words: Words) -> Recipe {

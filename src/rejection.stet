@@ -15,7 +15,7 @@ pub type Code =
   | mismatch  // The explanation isn't for the quantity that's short.
   | shortage  // A shortage has no explanation.
   | changed   // The figures aren't those that the clerk reviewed.
-  | excess    // A clearance takes more than the entry has open.
+  | excess    // A clearance takes more than is open, or an amendment gives less than was taken.
   | limit     // Something would be larger than the server allows.
   | down      // The store failed, and nothing was changed.
   | unsure    // The store failed, and the change may have been saved.

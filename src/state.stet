@@ -75,9 +75,9 @@ pub State is saved_state.Stored {
     )
     proved require kept_sealed
 
-    kept_arrivals =
-      tx.keeps_rule("what arrived never changes", audit.arrivals_are_fixed(before, after))
-    proved require kept_arrivals
+    kept_parts =
+      tx.keeps_rule("an entry's part never changes", audit.parts_are_fixed(before, after))
+    proved require kept_parts
 
     tx.guard_rule("entries are charged just what is declared", audit.charges_match(before, after))
     tx.guard_rule("draws are on eligible entries", audit.draws_are_eligible(before, after))
