@@ -1,5 +1,6 @@
 // Checks a change against the stored rows. It works from the draws themselves, and shares no
 // arithmetic with the code that matches, seals and clears.
+import time { Date }
 import ./clearances { Clearance }
 import ./declarations { Declaration }
 import ./state { State }
@@ -77,6 +78,28 @@ pub fn parts_are_fixed(before: State, after: State) -> Bool {
     (some(was), some(now)) = (old_entry, new_entry) else return true
     was.part == now.part
   })
+}
+
+// No entry is moved past a clearance that names it, or a build that a declaration drew on it for.
+pub fn dates_stay_in_order(before: State, after: State) -> Bool {
+  after.entries.all_changes(before.entries, (id, old_entry, new_entry) => {
+    (some(was), some(now)) = (old_entry, new_entry) else return true
+    now.date <= was.date or not is_used_before(after, id, now.date)
+  })
+}
+
+fn is_used_before(state: State, id: EntryId, day: Date) -> Bool {
+  for found in state.declarations.all_by(it => it.by_entry).under(id) {
+    is_drawn_before = found.read(declaration => declaration.worksheet.batches.any(batch => {
+      batch.lines.any(line => {
+        line.allocation.need.batch.built < day and line.allocation.draws.any(it => it.entry == id)
+      })
+    }))
+
+    if is_drawn_before { return true }
+  }
+
+  state.clearances.all_by(it => it.by_entry).under(id).before((id, day)).count() > 0
 }
 
 pub fn sealed_shipments_are_fixed(before: State, after: State) -> Bool {

@@ -3,7 +3,7 @@ import time { Date }
 import server/saved_state
 import ./clearances { Kind, Reversal }
 import ./desk { review, send_all, state_after }
-import ./entries { Entry }
+import ./entries { Amendment, Entry }
 import ./shipments { Shipment }
 import ./values { Part }
 
@@ -171,4 +171,19 @@ test "an entry that a reversed clearance names can't be removed" {
   var after = copy before
   after.entries.remove("E1")
   expect broken_rule(before, after) == "a cleared entry stays"
+}
+
+test "an entry can't be moved past a build or a clearance that took from it" {
+  (before, last_day) = match each(0..3) {
+    0 => (around_a_seal().1, "2026-03-01")
+    1 => (around_a_clearance("duty_paid").1, "2026-06-01")
+    else => (around_a_reversal("returned").1, "2026-06-01")
+  }
+
+  (days_past, rule) = each((0, "none"), (1, "no entry is dated after its use"))
+  date = Date.parse(last_day)?.plus_days(days_past) else panic("that's a date")
+  amendment = Amendment(100, date, day(12))
+  var after = copy before
+  _ = after.entries.update("E1", entry => entry.amend(amendment))
+  expect broken_rule(before, after) == rule
 }

@@ -81,6 +81,7 @@ pub State is saved_state.Stored {
 
     tx.guard_rule("entries are charged just what is declared", audit.charges_match(before, after))
     tx.guard_rule("draws are on eligible entries", audit.draws_are_eligible(before, after))
+    tx.guard_rule("no entry is dated after its use", audit.dates_stay_in_order(before, after))
     tx.guard_rule("a clearance's record stays", audit.clearances_are_kept(before, after))
     tx.guard_rule("a cleared entry stays", audit.cleared_entries_are_kept(before, after))
 
