@@ -23,6 +23,7 @@ data ModelEntry {
   scrapped: Int = 0,
   paid: Int = 0,
   declared: List<LedgerRow> = [],
+  built_into: List<Int> = [],  // the build day of each piece that was drawn
 }
 
 data LedgerRow { day: Int, name: Text, text: Text }
@@ -113,6 +114,7 @@ fn Model.take_piece(edit self, part: Str, built: Int, export_day: Int, is_scrap:
   oldest = eligible.min_by(it => (it.day, it.id[..])) else return false
   edit entry = @entries.first_where(it => it.id == oldest.id) else panic("it was just found")
   if is_scrap { entry.scrapped += 1 } else { entry.exported += 1 }
+  entry.built_into.push(built)
   true
 }
 
@@ -225,6 +227,15 @@ fn Model.bad_line(self, clearance: ModelClearance) -> (Text, Text)? {
   none
 }
 
+// Returns the code for what would be wrong with an amended entry.
+fn Model.fault_in(self, entry: ModelEntry) -> Text? {
+  if entry.arrived <= 0 { return "syntax" }
+  if entry.deadline < entry.day { return "dates" }
+  if entry.open() < 0 { return "excess" }
+  cleared_on = @clearances.filter(it => it.pieces.has(entry.id)).map(it => it.day)
+  if (entry.built_into + cleared_on).any(day => day < entry.day) { "dates" } else { none }
+}
+
 fn Model.cleared_figures(self, clearance: ModelClearance, entry: ModelEntry) -> Text {
   late = if clearance.day > entry.deadline { clearance.day - entry.deadline } else { 0 }
   "quantity={@amount(clearance.pieces.get(entry.id) else 0)} late={late}"
@@ -294,6 +305,26 @@ fn void_entry(edit state: State, edit model: Model) {
 
   send_all(edit state, [request])
   model.entries.remove(at)
+}
+
+// Most keep one or two of the values, and many leave the entry just used up, or one piece over.
+fn amend_entry(edit state: State, edit model: Model) {
+  at = Sim.below(model.entries.size + 1)
+  was = model.entries.get(at)
+    else return expect_refusal(edit state, "AMEND E40 1 {date(1)} {date(1)}", "missing")
+  used_up = was.arrived - was.open()
+  now = ModelEntry {
+    ..was,
+    arrived: sim.one_of([was.arrived, used_up, used_up - 1, 1 + Sim.below(30), 1 + Sim.below(30)]),
+    day: sim.one_of([was.day, was.day + 1, 1 + Sim.below(6)]),
+    deadline: sim.one_of([was.deadline, 4 + Sim.below(7)]),
+  }
+
+  quantity = if now.arrived < 0 { "-1" } else { model.amount(now.arrived) }
+  request = "AMEND {now.id} {quantity} {date(now.day)} {date(now.deadline)}"
+  if model.fault_in(now) is some(code) { return expect_refusal(edit state, request, code) }
+  expect rows_of(send(edit state, request)) == [model.entry_row(now), "OK amended"]
+  model.entries[at] = now
 }
 
 // Most lines name an entry that exists, and take either all that's open or a little.
@@ -535,13 +566,14 @@ test "the server agrees with a model that draws one piece at a time" (_seed: u64
   for _ in 0..Sim.below(10) { add_entry(edit state, edit model) }
 
   var shipments = List.filled_by(3, i => open(edit state, "S{i}"))
-  for step in 0..120 {
-    match Sim.below(24) {
+  for step in 0..135 {
+    match Sim.below(27) {
       0 => void_entry(edit state, edit model)
       1 => add_recipe(edit state, edit model, sim.one_of(products), since: 1 + Sim.below(5))
       2..=4 => add_entry(edit state, edit model)
       5..=7 => clear(edit state, edit model)
       8 => reverse_clearance(edit state, edit model)
+      9..=11 => amend_entry(edit state, edit model)
       else => {
         edit shipment = shipments[Sim.below(3)]
         if work_on(edit state, edit model, edit shipment) {
