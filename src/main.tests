@@ -428,3 +428,91 @@ test "a ledger is the same after a power failure" {
     expect send("ana", "LEDGER E2") == ledger
   })
 }
+
+// ## Amending
+
+const bolts_as_imported = "ENTRY E1 BOLT date=2026-01-10 deadline=2027-07-10 arrived=100"
+
+test "when an amendment races a seal that it contradicts, only one succeeds" {
+  with_stocked_server(() => {
+    seal = prepare_shipment("ana", "S1")
+    (values, code) = each(("59 2026-01-10", "excess"), ("100 2026-03-02", "dates"))
+    (sealed, amended) = simulate(only: [], () => {
+      tasks.all(() => send("ana", seal), () => send("luis", "AMEND E1 {values} 2027-07-10"))
+    })
+
+    entry = send("ana", "ENTRY E1")
+    if last_line(sealed) == "OK sealed" {
+      expect amended.starts_with("ERR {code} ")
+      expect entry == "{bolts_as_imported} exported=60 scrapped=0 remaining=40\nOK end"
+    } else {
+      expect sealed.starts_with("ERR shortage") and last_line(amended) == "OK amended"
+      expect entry.lines()[0] == amended.lines()[0] and entry.contains(" exported=0 ")
+    }
+  })
+}
+
+test "when an amendment races a clearance that it contradicts, only one succeeds" {
+  with_stocked_server(() => {
+    (values, code) = each(("59 2026-01-10", "excess"), ("100 2026-06-02", "dates"))
+    requests = [
+      ("ana", "CLEAR D1 duty_paid 2026-06-01 E1 60"),
+      ("luis", "AMEND E1 {values} 2027-07-10"),
+    ]
+    replies = simulate(only: [], () => tasks.map(requests, ((clerk, line)) => send(clerk, line)))
+    expect replies.count(reply => last_line(reply).starts_with("OK ")) == 1
+    expect replies.count(reply => reply.starts_with("ERR {code} ")) == 1
+  })
+}
+
+test "when an amendment races a seal that it allows, neither undoes the other" {
+  with_stocked_server(() => {
+    seal = prepare_shipment("ana", "S1")
+    _ = simulate(only: [], () => {
+      tasks.all(() => send("ana", seal), () => send("luis", "AMEND E1 1000 2026-01-10 2027-07-10"))
+    })
+
+    expect send("ana", "ENTRY E1").contains(" arrived=1000 exported=60 scrapped=0 remaining=940\n")
+  })
+}
+
+const after_amending = """
+  ENTRY E1 BOLT date=2026-01-10 deadline=2027-07-10 arrived=100 exported=0 scrapped=0 remaining=100 paid=60 open=40
+  CLEARED D1 kind=duty_paid date=2026-06-01 quantity=60 late=0
+  OK end
+  ENTRY E2 WIRE date=2026-01-12 deadline=2026-05-29 arrived=90 exported=0 scrapped=0 remaining=90 paid=9 open=81
+  CLEARED D1 kind=duty_paid date=2026-06-01 quantity=9 late=3
+  OK end
+  CLEARANCE D1 kind=duty_paid date=2026-06-01 by=ana
+  LINE E2 WIRE quantity=9 late=3
+  LINE E1 BOLT quantity=60 late=0
+  OK cleared
+  """
+
+test "whatever fails, an amendment happens whole or not at all, and a confirmed one is kept" {
+  with_stocked_server(() => {
+    expect last_line(send("ana", "{import_wire}\n{clear_both}")) == "OK cleared"
+    amend = "AMEND E2 90 2026-01-12 2026-05-29"
+    expect_whole_or_nothing(amend, "OK amended", after_clearing, after_amending)
+  })
+}
+
+test "an accepted amendment survives a power failure, and a refused one leaves no trace" {
+  with_server(() => {
+    for line in desk.lamp_factory { expect not send("ana", line).starts_with("ERR") }
+    expect last_line(send("ana", seal_request("S1", send("ana", "MATCH S1")))) == "OK sealed"
+    expect last_line(send("ana", "AMEND E1 1000 2026-01-12 2026-06-10")) == "OK amended"
+    expect send("ana", "AMEND E1 500 2026-03-02 2026-06-11").starts_with("ERR dates")
+
+    power_loss()
+    start([])
+    reconnect("ana")
+    expect send("ana", "LEDGER E1\nENTRY E3") == """
+      ENTRY E1 BOLT date=2026-01-12 deadline=2026-06-10 arrived=1000 exported=40 scrapped=0 remaining=960
+      DECLARED S1 date=2026-06-01 exported=40 scrapped=0
+      OK end
+      ENTRY E3 BOLT date=2026-02-01 deadline=2027-02-01 arrived=50 exported=0 scrapped=0 remaining=50
+      OK end
+      """
+  })
+}
