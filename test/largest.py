@@ -81,6 +81,9 @@ def most_needs(clerk):
     assert clerk.ask(f"ENTRY {parts[-1]}")[0].endswith(f"remaining={1000 - batches}")
     declared = f"DECLARED NEEDS date=2026-06-01 exported={batches} scrapped=0"
     assert clerk.ask(f"LEDGER {parts[-1]}")[1:] == [declared, "OK end"]
+    clerk.ask(f"AMEND {parts[-1]} {10**12} 2026-03-02 9999-12-31", "ERR dates")
+    amended = clerk.ask(f"AMEND {parts[-1]} {10**12} 2026-03-01 9999-12-31")
+    assert amended[0].endswith(f"remaining={10**12 - batches}")
     return rows
 
 
@@ -109,7 +112,7 @@ def most_explanations(clerk):
 
 
 def largest_clearances(clerk):
-    """Records more than a page of them, and reverses one."""
+    """Records more than a page of them, reverses one, and amends an entry that they all name."""
     entries = [name("L", i) for i in range(MAX_ENTRIES)]
     documents = [name("D", i) for i in range(PAGE_SIZE + 1)]
     lines = " ".join(f"{entry} 999000999.000999" for entry in entries)
@@ -117,6 +120,10 @@ def largest_clearances(clerk):
     ask_together([f"CLEAR {document} duty_paid 2026-07-01 {lines}" for document in documents])
     assert clerk.ask(f"ENTRY {entries[-1]}")[0].endswith("paid=999999999999.999999 open=0.000001")
     clerk.ask(f"REVERSE {documents[-1]} {'x' * 200}")
+    clerk.ask(f"AMEND {entries[0]} 999000999000.998999 2026-07-01 2026-07-01", "ERR excess")
+    clerk.ask(f"AMEND {entries[0]} 999000999000.999 2026-07-02 2026-07-02", "ERR dates")
+    amended = clerk.ask(f"AMEND {entries[0]} 999000999000.999 2026-07-01 2026-07-01")
+    assert amended[0].endswith(" open=0")
     return read_clearances(clerk)
 
 

@@ -87,4 +87,12 @@ kill_server
 start_server
 cleared='CLEARED D1 kind=duty_paid date=2026-06-11 quantity=60 late=1'
 expect_reply 'LEDGER E1' "$e1 paid=60 open=0?$declared?$cleared?OK end"
+
+# An amendment has to fit the declarations that the earlier version sealed too.
+expect_reply 'AMEND E2 90.5 2026-03-02 2026-06-30' 'ERR dates S1 draws on E2 *'
+expect_reply 'AMEND E2 90.5 2026-03-01 2026-06-30' '*OK amended'
+
+kill_server
+start_server
+expect_reply 'ENTRY E2' '* date=2026-03-01 deadline=2026-06-30 arrived=90.5 * remaining=77.5?OK end'
 stop_server
