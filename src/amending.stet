@@ -1,6 +1,7 @@
 // The command that corrects a mistyped entry.
 import time { Date }
 import ./entries { Amendment }
+import ./guarantees { amends, covers, is_unused_before }
 import ./rejection { Rejection }
 import ./replies { Reply }
 import ./state { State }
@@ -8,6 +9,26 @@ import ./values { EntryId }
 
 // Declarations and clearances stay as they are, so the new values have to fit them.
 pub fn amend(edit state: State, id: EntryId, amendment: Amendment) -> Reply {
+  spec before = old state
+
+  claim if succeeds {
+    amends(before, state, id, amendment) and covers(amendment.arrived, before.entries.row(id))
+  }
+
+  // **Nothing else is refused.** That a date which is too late is refused relies on the indexes on
+  // disk, which a proof can't see into, so the store's rules check that on every change.
+  claim if covers(amendment.arrived, before.entries.row(id))
+      and is_unused_before(before, amendment.date, id) {
+    succeeds
+  }
+
+  // **A repeat does no harm.** An entry's own values are accepted, and leave it as it was.
+  claim if before.entries.row(id) is some(was)
+      and (was.arrived, was.date, was.deadline)
+        == (amendment.arrived, amendment.date, amendment.deadline) {
+    succeeds and state.entries.row(id) == some(was)
+  }
+
   var entry = state.entry(id)
   if amendment.arrived < entry.taken() {
     fail Rejection(
@@ -29,14 +50,19 @@ pub fn amend(edit state: State, id: EntryId, amendment: Amendment) -> Reply {
 
 // A reversed clearance counts too, since its record still names the entry.
 fn check_clearances(state: State, id: EntryId, date: Date) {
+  claim if is_unused_before(state, date, id) { succeeds }
+
   document = state.clearance_naming(id) else return
   earliest = state.clearance(document)
+  if not earliest.quantities.has(id) { panic("the index gives a clearance that names the entry") }
   if earliest.date < date {
     fail Rejection(:dates, "clearance {document}, of {earliest.date}, names {id}")
   }
 }
 
 fn check_declarations(state: State, id: EntryId, date: Date) {
+  claim if is_unused_before(state, date, id) { succeeds }
+
   for found in state.declarations.all_by(it => it.by_entry).under(id) {
     if found.read(declaration => declaration.build_before(date, id)) is some(built) {
       fail Rejection(:dates, "{found.key()} draws on {id} for a batch built on {built}")

@@ -6,7 +6,8 @@ import ./clearing
 import ./drafts
 import ./entries { NewEntry }
 import ./guarantees {
-  charges_nothing, clears, names_agree, reverses, seals, stages_agree, was_reviewed,
+  amends, amends_nothing, charges_nothing, clears, names_agree, reverses, seals, stages_agree,
+  was_reviewed,
 }
 import ./listings { WarningDays }
 import ./matching
@@ -31,6 +32,14 @@ pub fn run(
       :clear(document, _, _, _) => clears(old state, state, document)
       :reverse_clearance(document, _) => reverses(old state, state, document)
       else => charges_nothing(old state, state)
+    }
+  }
+
+  // Only an amendment edits an entry's quantity or dates.
+  claim if succeeds {
+    match command {
+      :amend_entry(id, amendment) => amends(old state, state, id, amendment)
+      else => amends_nothing(old state, state)
     }
   }
 

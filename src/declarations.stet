@@ -2,7 +2,7 @@
 // affect it.
 import time { Date }
 import server/store
-import ./guarantees { allocations_of, exported_from, scrapped_from }
+import ./guarantees { allocations_of, draws_before, exported_from, scrapped_from }
 import ./rejection { Rejection }
 import ./stock { Allocation, Draw, exported_by, scrapped_by }
 import ./values { Amount, EntryId, Part }
@@ -38,6 +38,8 @@ pub fn Declaration.new(take worksheet: Worksheet, clerk: Str, now: Moment) -> De
 
 // The build day of a batch that was built before `day` and draws on the entry, if there is one.
 pub fn Declaration.build_before(self, day: Date, entry: EntryId) -> Date? {
+  claim (result is not none) == draws_before(self, day, entry)
+
   found = @worksheet.batches.first_where(batch => {
     batch.id.built < day
       and batch.lines.any(line => line.allocation.draws.any(draw => draw.entry == entry))

@@ -5,13 +5,13 @@ import sha256
 import time { Date }
 import ./clearances { Clearance, Kind }
 import ./declarations { Declaration }
-import ./entries { Entry }
+import ./entries { Amendment, Entry }
 import ./recipes { Recipe, Recipes }
 import ./replies
 import ./shipments { Batch, BatchId }
 import ./state { Entries, State }
 import ./stock { Allocation, Need, exported_by, may_supply, scrapped_by }
-import ./values { DocumentId, EntryId, Part, Product, ShipmentId }
+import ./values { DocumentId, EntryId, Part, Product, Quantity, ShipmentId }
 import ./worksheets { MatchedBatch, Worksheet }
 
 // ## Rule 3: every shortage is explained
@@ -303,6 +303,59 @@ pub spec fn was_reviewed(declaration: Declaration, clerk: Str, code: Str) -> Boo
   declaration.sealed_by == clerk
     and codec.from_hex(code) is some(digest)
     and digest[..] == sha256.sha256(rows.join("\n"))[..]
+}
+
+// ## Rule 10: an amendment changes one entry's quantity and dates, and nothing else
+
+// The entry has the amendment's values, and keeps its name, its part and all that was taken.
+pub spec fn amends(before: State, after: State, id: EntryId, amendment: Amendment) -> Bool {
+  edits_only(before, after, id)
+    and before.entries.row(id) is some(was)
+    and after.entries.row(id) is some(now)
+    and (now.arrived, now.date, now.deadline)
+      == (amendment.arrived, amendment.date, amendment.deadline)
+    and (now.id, now.part, now.exported, now.scrapped, now.paid)
+      == (was.id, was.part, was.exported, was.scrapped, was.paid)
+}
+
+// No other entry differs, and nor does any other table.
+pub spec fn edits_only(before: State, after: State, id: EntryId) -> Bool {
+  identical(after, State { ..before, entries: after.entries })
+    and after.entries.differs_only_at(before.entries, id)
+}
+
+// No entry's quantity or dates are edited.
+pub spec fn amends_nothing(before: State, after: State) -> Bool {
+  every id: EntryId {
+    if before.entries.row(id) is some(was) and after.entries.row(id) is some(now) {
+      (now.arrived, now.date, now.deadline) == (was.arrived, was.date, was.deadline)
+    }
+  }
+}
+
+// The entry exists, and no more than `arrived` has been exported, scrapped and paid from it.
+pub spec fn covers(arrived: Quantity, entry: Entry?) -> Bool {
+  entry is some(it) and it.exported.units + it.scrapped.units + it.paid.units <= arrived.units
+}
+
+// A batch that was built before `day` draws on the entry.
+pub spec fn draws_before(declaration: Declaration, day: Date, id: EntryId) -> Bool {
+  any batch in declaration.worksheet.batches {
+    batch.id.built < day and any line in batch.lines {
+      any draw in line.allocation.draws { draw.entry == id }
+    }
+  }
+}
+
+// No sealed build from before `day` draws on the entry, and no clearance from before it names it.
+pub spec fn is_unused_before(state: State, day: Date, id: EntryId) -> Bool {
+  is_undrawn = every shipment: ShipmentId {
+    if state.declarations.row(shipment) is some(it) { not draws_before(it, day, id) }
+  }
+
+  is_undrawn and every document: DocumentId {
+    if state.clearances.row(document) is some(it) and it.quantities.has(id) { day <= it.date }
+  }
 }
 
 // ## What's true of a new server, and stays true after every change

@@ -7,7 +7,8 @@ import ./clearances { Clearance }
 import ./declarations { Declaration }
 import ./entries { Entry }
 import ./guarantees {
-  books_agree, charges_nothing, clears, names_agree, reverses, seals, stages_agree,
+  amends_nothing, books_agree, charges_nothing, clears, edits_only, names_agree, reverses, seals,
+  stages_agree,
 }
 import ./recipes { Recipes }
 import ./rejection { Rejection }
@@ -92,6 +93,9 @@ pub State is saved_state.Stored {
         or any document: DocumentId {
           clears(before, after, document) or reverses(before, after, document)
         }
+
+      proved require amends_nothing(before, after)
+        or any id: EntryId { edits_only(before, after, id) }
 
       proved require if books_agree(before) { books_agree(after) }
       proved require if names_agree(before) { names_agree(after) }
