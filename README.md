@@ -1,6 +1,6 @@
 # Export Materials Declaration
 
-A TCP server for a border factory's customs staff. It matches outgoing products to temporarily imported parts, and takes each shipment from a draft, through its shortages, to a sealed declaration. It also records how leftover parts were cleared, and shows where each entry's parts went.
+A TCP server for a border factory's customs staff. It matches outgoing products to temporarily imported parts, and takes each shipment from a draft, through its shortages, to a sealed declaration. It also records how leftover parts were cleared, corrects mistyped entries, and shows where each entry's parts went.
 
     stet build
     TOKENS=ana:ana-0123456789abcdef tmp/main --listen 127.0.0.1:9000 --data data
@@ -56,6 +56,9 @@ Connect with a line client, such as `nc 127.0.0.1 9000`, and type the lines mark
     DECLARED S1 date=2026-06-01 exported=12.5 scrapped=0.5
     CLEARED D1 kind=returned date=2026-06-25 quantity=20 late=5
     OK end
+    > AMEND E2 1000 2026-01-12 2026-06-20
+    ENTRY E2 WIRE date=2026-01-12 deadline=2026-06-20 arrived=1000 exported=32.5 scrapped=0.5 remaining=967
+    OK amended
 
 ## The protocol
 A request is one line of UTF-8. Its reply is any number of rows, and then a line that begins with `OK`, or with `ERR` and a code from src/rejection.stet. A refused request changes nothing, except that after `ERR unsure` or no reply, it may have been saved, or be about to be. It's safe to send it again, and after that `SHOW` has the declaration if a seal went through, and `CLEARANCE` shows whether a clearance or a reversal did.
@@ -65,6 +68,7 @@ The first line has to be `LOGIN token`, or the client gets `ERR login` and is di
 | Request | What it does |
 |-|-|
 | `IMPORT entry part quantity date deadline` | Records an import entry |
+| `AMEND entry quantity date deadline` | Replaces what arrived and both dates, even if the entry has been used, and replies with its new row |
 | `VOID entry` | Removes an entry that no declaration draws on, and that no clearance names, even a reversed one |
 | `RECIPE product date part quantity …` | Sets the parts in one unit, from that date until the product's next recipe |
 | `OPEN shipment export-date` | Begins a **draft** |
@@ -91,18 +95,21 @@ A clearance's kind is `returned` or `transferred`, which count as exported, `des
 
 The clerk chooses a clearance's entries, which may be overdue. `late` is the days from the deadline to the document's date, or 0. A clearance is refused with `ERR syntax`, `ERR limit` or `ERR exists`, in that order, or else for its first bad line, with `ERR missing`, `ERR dates` if it's dated before the entry, or `ERR excess` for more than is open. In a list or a ledger, a reversed one's row ends in `reversed`.
 
-Names have up to 40 letters, digits and `- _ . /`, and case is ignored. Quantities are exact, with up to six decimals, and go up to 10^12. A batch can have 10^9 units, a note 200 bytes, a line 64 KB, a recipe 500 parts, a clearance 500 entries, and a shipment 500 batches and 100,000 `NEED` and `DRAW` rows. Sealing one that large takes about 500 MB, and holds up other clerks for a second or two. A ledger reads each declaration that it lists, which takes about 15 ms for one that large, and other clerks go on meanwhile.
+An amendment's values are checked as an import's are, with `ERR syntax` and `ERR dates`, and then an unknown entry gets `ERR missing`. Declarations and clearances stand, so the values also have to fit them. It gets `ERR excess` for less than the entry has exported, scrapped and paid, or else `ERR dates` for a date after a sealed build that drew on it, or after a clearance that names it, even a reversed one. From then on, everything goes by the new values, including the `late` of earlier clearances, but a sealed declaration keeps the dates that it showed.
+
+Names have up to 40 letters, digits and `- _ . /`, and case is ignored. Quantities are exact, with up to six decimals, and go up to 10^12. A batch can have 10^9 units, a note 200 bytes, a line 64 KB, a recipe 500 parts, a clearance 500 entries, and a shipment 500 batches and 100,000 `NEED` and `DRAW` rows. Sealing one that large takes about 500 MB, and holds up other clerks for a second or two. A ledger reads each declaration that it lists, which takes about 15 ms for one that large, and other clerks go on meanwhile. An amendment to a later date reads each declaration that draws on the entry, and other clerks' changes wait for it: about 35 ms for each one that large, or 25 ms for 10,000 small ones.
 
 Data from before clearances loads as it is, and the first start indexes its declarations. The earlier version refuses data that has a clearance, so going back to it takes a backup.
 
 ## What's proved
 These are proved of every change to the stored data, including any command that's added later. src/guarantees.stet has the exact words.
-- Every entry's exported, scrapped and remaining quantities add up to what arrived, and what's paid is never more than what remains. Its part, its dates and what arrived are never edited.
+- Every entry's exported, scrapped and remaining quantities add up to what arrived, and what's paid is never more than what remains. Its part is never edited.
+- A change that edits an entry's dates or what arrived changes no other entry and no other record.
 - A seal charges each stored entry just what its declaration draws on it. A clearance charges just its lines, as its kind says, and a reversal gives just those back. Nothing else charges or refunds an entry. So its exported, scrapped and paid quantities are always the sums of the declarations and the unreversed clearances, and it can't be voided while they charge it anything.
-- Shipments and clearances take only what's open, and no clearance is dated before one of its entries.
+- Shipments and clearances take only what's open, and no clearance is dated before one of its entries when it's recorded.
 - A clearance is never removed or edited, except to be reversed once.
 - A declaration has each of its shipment's batches once, expanded by the recipe in force on that batch's build day. Each part of that recipe, and each that was scrapped, has exactly one need: the units times the quantity for one, plus the scrap. The draws and the shortage add up to exactly that need.
-- No draw is from an entry dated after its batch was built, past its deadline on the export date or for another part.
+- When a shipment is sealed, no draw is from an entry dated after its batch was built, past its deadline on the export date or for another part.
 - Batches draw from one stock, earliest build first. A need takes the oldest of all the stored eligible entries first, and by name within a day. It's short only when none of them has anything open.
 - No shipment is sealed with a shortage, unless the explanation that's stored for that batch and part is for just that quantity.
 - A declaration never changes, and nor does its shipment's stage or export date.
@@ -119,17 +126,23 @@ These are proved of `CLEAR` and `REVERSE`:
 - A reversal is accepted just if the clearance exists and isn't already reversed.
 - Each is recorded as it was asked for, in its clerk's name.
 
+These are proved of `AMEND`:
+- It gives the entry just the quantity and dates that were asked for, and never changes what the entry has exported, scrapped or paid. No other command edits that quantity or those dates.
+- It's refused if the entry doesn't exist, or the quantity is less than it has exported, scrapped and paid. Otherwise it's accepted, unless its date is after a sealed build that drew on the entry or a clearance that names it. That such a date is always refused isn't proved, but is tested, and checked as it runs.
+- The values that an entry already has are accepted, and leave it as it was.
+
 **Where the proofs stop.**
 - They begin with a parsed request and the stored rows, and end before a reply's text. They take the store's word for what its tables do, and don't rule out a panic or running out of memory.
 - That a `MATCH` or `SEAL` request reaches its proved code, and that an accepted seal then passes the checks below and is saved, is only tested.
-- That an accepted clearance or reversal passes those checks is only tested too, and so is which error a refused clearance gets.
+- That an accepted clearance, reversal or amendment passes those checks is only tested too, and so is which error a refused one gets.
 - That the rows show every figure is only tested, and SHA-256 is trusted to give different rows different codes.
 - That the limits refuse only what's over them is only tested, and so is that a batch's products draw before its scrap.
 - The sums of the declarations and clearances are proved to hold from an empty store onward. Nothing adds them up again at a restart.
 
 **Checked as it runs.** A change isn't saved if one of these fails.
 - Fetching a part's entries checks that the store's index gave each one once, under its own name. The proofs about drawing rely on that.
-- Every change is also checked against the rules on charges, eligibility, arrivals, sealed shipments and clearances' records, by code that shares no arithmetic with sealing or clearing.
+- Every change is also checked against the rules on charges, eligibility, entries' parts, sealed shipments and clearances' records, by code that shares no arithmetic with sealing or clearing.
 - No entry that a clearance names is removed, even after a reversal. This check and `VOID` use the same index, and that it finds every clearance is only tested.
+- No entry's date is moved past a sealed build that drew on it, or a clearance that names it. This check and `AMEND` use the same two indexes, and that they find every such record is only tested.
 
-**Only tested:** everything else, including sign-in, parsing, that a draft's commands and `EXPLAIN` store what was typed, the other stages, the deadline list, ledgers and their pages, `late`, the text of replies, loading an earlier version's data, clerks acting at the same time, and surviving crashes and disk faults. Every row of a match, a seal, a clearance and a ledger is also compared with a model that draws one piece at a time. It has fractions, varied recipes and three open shipments, which are revised, canceled and explained again while entries come and go, and are cleared and given back.
+**Only tested:** everything else, including sign-in, parsing, that a draft's commands and `EXPLAIN` store what was typed, the other stages, the deadline list, ledgers and their pages, `late`, the text of replies, loading an earlier version's data, clerks acting at the same time, and surviving crashes and disk faults. Every row of a match, a seal, a clearance, an amendment and a ledger is also compared with a model that draws one piece at a time. It has fractions, varied recipes and three open shipments, which are revised, canceled and explained again while entries come and go, and are amended, cleared and given back.
