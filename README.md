@@ -95,7 +95,7 @@ A clearance's kind is `returned` or `transferred`, which count as exported, `des
 
 The clerk chooses a clearance's entries, which may be overdue. `late` is the days from the deadline to the document's date, or 0. A clearance is refused with `ERR syntax`, `ERR limit` or `ERR exists`, in that order, or else for its first bad line, with `ERR missing`, `ERR dates` if it's dated before the entry, or `ERR excess` for more than is open. In a list or a ledger, a reversed one's row ends in `reversed`.
 
-An amendment's values are checked as an import's are, with `ERR syntax` and `ERR dates`, and then an unknown entry gets `ERR missing`. Declarations and clearances stand, so the values also have to fit them. It gets `ERR excess` for less than the entry has exported, scrapped and paid, or else `ERR dates` for a date after a sealed build that drew on it, or after a clearance that names it, even a reversed one. From then on, everything goes by the new values, including the `late` of earlier clearances, but a sealed declaration keeps the dates that it showed.
+An amendment's values are checked as an import's are, with `ERR syntax` and `ERR dates`, and then an unknown entry gets `ERR missing`. Declarations and clearances stand, so the quantity and the date also have to fit them, though the deadline doesn't. It gets `ERR excess` for less than the entry has exported, scrapped and paid, or else `ERR dates` for a date after a sealed build that drew on it, or after a clearance that names it, even a reversed one. From then on, everything goes by the new values, including the `late` of earlier clearances, but a sealed declaration keeps the dates that it showed.
 
 Names have up to 40 letters, digits and `- _ . /`, and case is ignored. Quantities are exact, with up to six decimals, and go up to 10^12. A batch can have 10^9 units, a note 200 bytes, a line 64 KB, a recipe 500 parts, a clearance 500 entries, and a shipment 500 batches and 100,000 `NEED` and `DRAW` rows. Sealing one that large takes about 500 MB, and holds up other clerks for a second or two. A ledger reads each declaration that it lists, which takes about 15 ms for one that large, and other clerks go on meanwhile. An amendment to a later date reads each declaration that draws on the entry, and other clerks' changes wait for it: about 35 ms for each one that large, or 25 ms for 10,000 small ones.
 
@@ -115,9 +115,9 @@ These are proved of every change to the stored data, including any command that'
 - A declaration never changes, and nor does its shipment's stage or export date.
 
 These are proved of `MATCH` and `SEAL`:
-- A match draws by the same rules, and leaves the shipment ready just if every shortage is explained.
+- An accepted match draws by the same rules, and leaves the shipment ready just if every shortage is explained.
 - A seal is accepted just if the shipment is ready, its figures can still be worked out, and they have the quoted code and no unexplained shortage.
-- A declaration is signed by the clerk who sealed it, and the code that they quoted is the whole SHA-256 of its figures' rows.
+- A declaration carries the name of the clerk who sealed it, and the code that they quoted is the SHA-256 of the rows that show its figures.
 - If a match leaves a shipment ready and nothing changes in between, its code seals it, with the figures that were shown.
 - If a shipment has batches and each has a recipe, only a limit stops its figures from being worked out.
 
@@ -128,13 +128,15 @@ These are proved of `CLEAR` and `REVERSE`:
 
 These are proved of `AMEND`:
 - It gives the entry just the quantity and dates that were asked for, and never changes what the entry has exported, scrapped or paid. No other command edits that quantity or those dates.
-- It's refused if the entry doesn't exist, or the quantity is less than it has exported, scrapped and paid. Otherwise it's accepted, unless its date is after a sealed build that drew on the entry or a clearance that names it. That such a date is always refused isn't proved, but is tested, and checked as it runs.
+- It's refused if the entry doesn't exist, or the quantity is less than the entry has exported, scrapped and paid.
+- Any other values that `IMPORT` would take are accepted, as long as the date isn't after a sealed build that drew on the entry, or after a clearance that names it.
 - The values that an entry already has are accepted, and leave it as it was.
 
 **Where the proofs stop.**
-- They begin with a parsed request and the stored rows, and end before a reply's text. They take the store's word for what its tables do, and don't rule out a panic or running out of memory.
-- That a `MATCH` or `SEAL` request reaches its proved code, and that an accepted seal then passes the checks below and is saved, is only tested.
-- That an accepted clearance, reversal or amendment passes those checks is only tested too, and so is which error a refused one gets.
+- The rules on dates are proved for the moment of a seal or a clearance, and not for after an amendment. That an amended date still fits those records is tested, and checked as it runs. An amended deadline isn't compared with them at all, so it may be before a sealed export.
+- The proofs begin with a parsed request, a clerk's name and the stored rows, and end before a reply's text. They take the store's word for what its tables do, and don't rule out a panic or running out of memory.
+- "Accepted" means that the command's own code accepts it. That a request reaches that code, and then passes the checks below and is saved, is only tested. So are when a `MATCH` is accepted, and which error a refused request gets.
+- That `IMPORT`, `RECIPE`, a draft's commands and `EXPLAIN` store what was typed is only tested. Nor is it proved that other commands never lose a recipe, a draft or an unused entry.
 - That the rows show every figure is only tested, and SHA-256 is trusted to give different rows different codes.
 - That the limits refuse only what's over them is only tested, and so is that a batch's products draw before its scrap.
 - The sums of the declarations and clearances are proved to hold from an empty store onward. Nothing adds them up again at a restart.
@@ -145,4 +147,4 @@ These are proved of `AMEND`:
 - No entry that a clearance names is removed, even after a reversal. This check and `VOID` use the same index, and that it finds every clearance is only tested.
 - No entry's date is moved past a sealed build that drew on it, or a clearance that names it. This check and `AMEND` use the same two indexes, and that they find every such record is only tested.
 
-**Only tested:** everything else, including sign-in, parsing, that a draft's commands and `EXPLAIN` store what was typed, the other stages, the deadline list, ledgers and their pages, `late`, the text of replies, loading an earlier version's data, clerks acting at the same time, and surviving crashes and disk faults. Every row of a match, a seal, a clearance, an amendment and a ledger is also compared with a model that draws one piece at a time. It has fractions, varied recipes and three open shipments, which are revised, canceled and explained again while entries come and go, and are amended, cleared and given back.
+**Only tested:** everything else, including sign-in, parsing, which commands each stage allows, the deadline list, ledgers and their pages, `late`, the text of replies, loading an earlier version's data, clerks acting at the same time, and surviving crashes and disk faults. Every row of a match, a seal, a clearance, an amendment and a ledger is also compared with a model that draws one piece at a time. That test has fractions, varied recipes and three open shipments, which are revised, canceled and explained again while entries come and go, and are amended, cleared and given back.
