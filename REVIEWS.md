@@ -45,3 +45,42 @@ All of it was on the built server.
 - The cases of slow/largest.sh, two of them with long shipment names, and 1,001 of the largest declarations on one server.
 - Each data file cut short, removed or with a bit flipped, and the folder reached through a link or replaced while in use. Apart from item 11, the server gave the same answers or refused.
 - Going back to the version before clearances, sealing there and coming forward again. `LEDGER` and `AMEND` both found that declaration.
+
+## 2027-01-07, at 6653d15 (a second look at the same code)
+This found no new bug. It looked where the first review didn't: at two clerks editing one shipment, the rest of the gaps in NOTES.md, and a server under strain.
+
+### For the owner to decide
+Each of these was seen, and none is counted as a bug. To try one, begin on a new server, as ana:
+
+    IMPORT E1 BOLT 35 2026-01-10 2026-06-10
+    RECIPE LAMP 2026-01-01 BOLT 4
+    OPEN S1 2026-06-01
+    BATCH S1 LAMP 2026-03-01 5
+
+These follow from rules in README.md or NOTES.md:
+
+12. **A clerk's signed explanation can be sealed under figures that they never saw.** With 10 lamps, ana explains the 5 bolts that are short as `domestic invoice 118`. luis revises the batch to 1 lamp with 36 bolts of scrap, which is also 5 short. It's ready at once, and the declaration says `by=ana` of what is now a shortage of scrap. A note also outlasted a change of both units and export date. `SHOW` doesn't list a draft's kept notes.
+13. **A slip in the export year can be sealed for good.** After `DATE S1 2062-06-01`, every entry is past its deadline, so everything is short. Once that's explained, the seal is accepted and draws nothing. Its reply calls the entries about 13,000 days overdue, but by then it's too late.
+14. **A shortage doesn't say that overdue parts were passed over.** After `DATE S1 2026-06-11`, `MATCH` shows 20 bolts short and doesn't mention E1. If that's explained and sealed, E1 is overdue with all 35 remaining, though 20 of them may have left in the lamps.
+15. **Recording the destruction of declared scrap charges it twice.** Seal S1 with 3 bolts of scrap, and then send `CLEAR D1 destroyed 2026-06-02 E1 3` for those same bolts. E1 shows `scrapped=6`. Clearances are meant for leftovers, but nothing tells the clerk so.
+16. **A second lot on one day replaces the first.** `BATCH` with 10 lamps and then with 5 leaves 5, and not 15. Both get `OK draft`, where `RECIPE` would say `OK replaced`. `SCRAP` does the same.
+17. **A later clearance can leave an earlier shipment short, while it's still listed as ready.** Match S1, and send `CLEAR D1 destroyed 2026-09-01 E1 35`. `SHOW` and `SHIPMENTS` say `ready` until the next `MATCH`, which finds June's export 20 short.
+18. **A mistyped clearance can't be entered again under its real number.** One dated 2062 is accepted. After `REVERSE D1`, the corrected `CLEAR D1` gets `ERR exists`, so the ledger has to carry a made-up name.
+19. **Any clerk can delete another's work, and no reply shows who did.** luis canceled ana's shipment, with her signed explanation, and voided her entry.
+20. **A subassembly's parts aren't drawn.** `RECIPE BASE … BOLT 2` and `RECIPE DESK … BASE 1` are both accepted. Desks are then short of `BASE`, and need no bolts.
+
+This one isn't written down, though a test asks for it:
+
+21. **A piped file loses its last request if it has no final newline.** Of 5,000 `IMPORT` lines, 4,999 were recorded, and every reply was `OK`. The server can't tell that line from one that was cut off, but it sends no `ERR` for it.
+
+### What was tried
+All of it was on the built server.
+- About 40 rounds of kills, SIGTERMs and failing writes, while eight clerks sealed, cleared and reversed, until the data took 477 MB. After each, the latest confirmed records were unchanged. At the end, all 500 entries equaled the sums of the declarations and the 17,472 clearances.
+- 122,000 clearances while writes failed and recovered, by a limit on file size. After a kill, each that got `OK` was there, and none of the 3,463 that got `ERR down`.
+- Restoring a copy of the data folder, which worked, and half of one or halves of two, which were refused.
+- The largest shipment with the longest names, and with scrap and a 200-byte note on all 100,000 needs. It sealed in about 2 s and 480 MB, and was the same after a kill.
+- 40 shipments of 100,000 rows matched, sealed and shown at once, and clerks who stall or hang up during a seal's reply. Each was charged once.
+- Too little memory. At 128 MB, a seal of 100,000 rows lost its connection and charged nothing. A full store gave `ERR down`, and started again.
+- Strangers holding every connection. A signed-in clerk still sealed, and another could sign in.
+- 500 batches against 9,000 versions of a recipe (0.7 s to match), and against a million overdue entries of their part (12.5 s).
+- Piped requests with LF and CRLF, a line left unfinished, the server's replies sent back as requests, and reordered recipes and parts named like numbers across restarts.
