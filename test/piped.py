@@ -1,0 +1,48 @@
+#!/usr/bin/env python3
+"""Pipes input to the built server and closes only the sending side, which a scene can't do.
+
+The test runner sets PROGRAM and PORT.
+"""
+import os
+import socket
+import subprocess
+
+TOKEN = "ana-0123456789abcdef"
+UNFINISHED = "ERR syntax the last line had no newline, and wasn't run"
+
+
+def pipe(requests):
+    """Signs in, sends the bytes, and returns the rows that come before the server closes."""
+    with socket.create_connection(("127.0.0.1", int(os.environ["PORT"])), timeout=30) as client:
+        client.sendall(f"LOGIN {TOKEN}\n".encode() + requests)
+        client.shutdown(socket.SHUT_WR)
+        hello, *rows = client.makefile(encoding="utf-8").read().splitlines()
+    assert hello == "OK hello ana", hello
+    return rows
+
+
+def expect(requests, expected):
+    rows = pipe(requests)
+    assert rows == expected, (requests[-80:], rows[-3:])
+
+
+def stock(part):
+    return [row.split()[1] for row in pipe(f"STOCK {part}\n".encode())[:-1]]
+
+
+def no_final_newline():
+    first, second = (b"IMPORT %s NUT 5 2026-01-10 2026-06-10" % name for name in [b"A1", b"A2"])
+    for ending, last_rows in [(second, [UNFINISHED]), (b"", []), (b"  ", [])]:
+        expect(first + b"\n" + ending, ["OK imported"] + last_rows)
+        assert stock("NUT") == ["A1"]
+        expect(b"VOID A1\n", ["OK voided"])
+
+
+command = [os.environ["PROGRAM"], "--listen", f"127.0.0.1:{os.environ['PORT']}"]
+environment = {**os.environ, "TOKENS": f"ana:{TOKEN}"}
+with subprocess.Popen(command, env=environment, stdout=subprocess.PIPE) as server:
+    try:
+        assert server.stdout.readline().startswith(b"listening")
+        no_final_newline()
+    finally:
+        server.kill()
