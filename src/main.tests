@@ -100,6 +100,17 @@ test "a request that's cut off by a dropped connection isn't run" {
   })
 }
 
+// Some clients, such as nc, keep their side open when their file ends. test/piped.py has the rest.
+test "a request that's still unfinished when its time is up isn't run, and its clerk is told" {
+  with_server(() => {
+    (ending, told) =
+      each((import_bolts, "ERR syntax the last line had no newline, and wasn't run\n"), ("  ", ""))
+    reply = write_bytes("ana", ending, 2m)
+    expect reply.bytes().utf8_lossy() == told and reply.is_closed()
+    expect send("luis", "ENTRIES") == "OK end"
+  })
+}
+
 test "a line that's too long closes the connection" {
   with_server(() => {
     reply = write_bytes("ana", "ENTRY {"A".repeat(70_000)}\n", 1s)

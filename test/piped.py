@@ -38,11 +38,37 @@ def no_final_newline():
         expect(b"VOID A1\n", ["OK voided"])
 
 
+def cut_at_every_byte():
+    """Each request that was begun gets one reply, and just the finished ones are run."""
+    lines = [
+        (b"IMPORT B1 PIN 5 2026-01-10 2026-06-10\n", ["OK imported"], ["B1"]),
+        (b" \t \r\n", [], []),
+        (b"  IMPORT B2 PIN 5 2026-01-10 2026-06-10 \r\n", ["OK imported"], ["B2"]),
+        ("发票\n".encode(), ["ERR unknown there is no such command"], []),
+        (b"QUIT\n", ["OK bye"], []),
+    ]
+    sent, replies, imported = b"", [], []
+    for line, reply, entries in lines:
+        for begun in (line[:size] for size in range(len(line))):
+            expect(sent + begun, replies + ([UNFINISHED] if begun.strip() else []))
+            assert stock("PIN") == imported
+            for entry in imported:
+                expect(f"VOID {entry}\n".encode(), ["OK voided"])
+        sent, replies, imported = sent + line, replies + reply, imported + entries
+    expect(sent + b"nothing is read after QUIT", replies)
+
+
+def longest_input():
+    expect(b"STOCK X\n" * 5_000 + b"STOCK X".ljust(64 << 10), ["OK end"] * 5_000 + [UNFINISHED])
+
+
 command = [os.environ["PROGRAM"], "--listen", f"127.0.0.1:{os.environ['PORT']}"]
 environment = {**os.environ, "TOKENS": f"ana:{TOKEN}"}
 with subprocess.Popen(command, env=environment, stdout=subprocess.PIPE) as server:
     try:
         assert server.stdout.readline().startswith(b"listening")
         no_final_newline()
+        cut_at_every_byte()
+        longest_input()
     finally:
         server.kill()
