@@ -65,6 +65,8 @@ A request is one line of UTF-8. Its reply is any number of rows, and then a line
 
 The first line has to be `LOGIN token`, or the client gets `ERR login` and is disconnected. `ERR busy` means try again later, and `QUIT` ends the session.
 
+Every line needs its newline, including the last one of a piped file. If a signed-in clerk's input ends partway through a line, or the line is still unfinished after a minute, it isn't run: they get `ERR syntax` and are disconnected. Trailing spaces alone get no reply.
+
 | Request | What it does |
 |-|-|
 | `IMPORT entry part quantity date deadline` | Records an import entry |

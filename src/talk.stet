@@ -55,7 +55,7 @@ fn sign_in(edit connection: listener.Connection, tokens: config.Tokens) -> Text?
 fn serve_clerk(edit connection: listener.Connection, clerk: Str, warning_days: WarningDays) {
   loop {
     connection.mark_idle()  // A shutdown doesn't wait for a connection that is between requests.
-    line = connection.read_line(max_line_size)
+    line = read_request(edit connection) else return
     if line.trim().is_empty() { continue }
 
     outcome = respond(line, clerk, warning_days) catch rejection {
@@ -66,6 +66,16 @@ fn serve_clerk(edit connection: listener.Connection, clerk: Str, warning_days: W
     reply = outcome else return connection.send("OK bye\n")
     for row in reply.rows { connection.send("{row}\n") }
     connection.send("OK {reply.summary}\n")
+  }
+}
+
+// Returns none if the input stops partway through a line, once the clerk has been told. Such a line
+// may have been cut off, so it's never run.
+fn read_request(edit connection: listener.Connection) -> List<u8>? {
+  connection.read_line(max_line_size) catch reason {
+    if reason is not :closed | :idle or connection.buffered().trim().is_empty() { fail reason }
+    connection.send("ERR syntax the last line had no newline, and wasn't run\n")
+    return none
   }
 }
 
