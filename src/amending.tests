@@ -141,6 +141,18 @@ test "a date can move up to the first clearance that names the entry, even a rev
   expect last_line(send(edit state, "AMEND E1 100 2026-04-01 2026-06-10")) == "OK amended"
 }
 
+test "a later clearance still limits the date when an earlier one is reversed" {
+  var state = factory()
+  send_all(edit state, [
+    "CLEAR D1 returned 2026-02-05 E3 10",
+    "CLEAR D2 duty_paid 2026-02-20 E3 5",
+    "REVERSE D1 wrong entry",
+  ])
+  expect send(edit state, "AMEND E3 50 2026-02-21 2027-02-01")
+    == "ERR dates clearance D2, of 2026-02-20, names E3"
+  expect last_line(send(edit state, "AMEND E3 50 2026-02-20 2027-02-01")) == "OK amended"
+}
+
 test "a declaration stands if its entry is no longer the oldest, or was due before the export" {
   var state = sealed_factory()
   declaration = send(edit state, "SHOW S1")

@@ -527,3 +527,25 @@ test "an accepted amendment survives a power failure, and a refused one leaves n
       """
   })
 }
+
+test "an entry can be moved past a reversed clearance, whose record stays" {
+  with_server(() => {
+    mistakes: List<Text> = [
+      "IMPORT E4 BOLT 100 2026-01-05 2027-06-10",
+      "CLEAR D1 returned 2026-01-15 E4 10",
+      "REVERSE D1 wrong entry",
+    ]
+    for line in desk.lamp_factory + mistakes { expect not send("ana", line).starts_with("ERR") }
+    row = "ENTRY E4 BOLT date=2026-10-01 deadline=2027-06-10"
+      + " arrived=100 exported=0 scrapped=0 remaining=100"
+    expect send("ana", "AMEND E4 100 2026-10-01 2027-06-10") == "{row}\nOK amended"
+
+    power_loss()
+    start([])
+    reconnect("ana")
+    expect send("ana", "LEDGER E4").lines()
+      == [row, "CLEARED D1 kind=returned date=2026-01-15 quantity=10 late=0 reversed", "OK end"]
+    expect send("ana", "MATCH S1").contains("\nDRAW E1 date=2026-01-10 exported=40 scrapped=0\n")
+    expect send("ana", "VOID E4") == "ERR drawn clearance D1 names E4"
+  })
+}
