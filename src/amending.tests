@@ -128,14 +128,13 @@ test "a date can move up to the first sealed build that drew on the entry, in an
   send_all(edit state, ["AMEND E1 100 2026-02-20 2026-06-10", "AMEND E3 50 9999-12-31 9999-12-31"])
 }
 
-test "a date can move up to the first clearance that names the entry, even a reversed one" {
+test "a date can move up to the first clearance that names the entry" {
   var state = factory()
   send_all(edit state, [
     "CLEAR D1 returned 2026-05-01 E1 1",
     "CLEAR D2 {each(Kind.all).name} 2026-04-01 E2 1 E1 1",
     "CLEAR D3 returned 2026-03-01 E2 1",
   ])
-  if each(true, false) { send_all(edit state, ["REVERSE D2 typed twice"]) }
   expect send(edit state, "AMEND E1 100 2026-04-02 2026-06-10")
     == "ERR dates clearance D2, of 2026-04-01, names E1"
   expect last_line(send(edit state, "AMEND E1 100 2026-04-01 2026-06-10")) == "OK amended"
@@ -151,6 +150,23 @@ test "a later clearance still limits the date when an earlier one is reversed" {
   expect send(edit state, "AMEND E3 50 2026-02-21 2027-02-01")
     == "ERR dates clearance D2, of 2026-02-20, names E3"
   expect last_line(send(edit state, "AMEND E3 50 2026-02-20 2027-02-01")) == "OK amended"
+}
+
+test "whichever clearances are reversed, just the others limit the date" {
+  var state = factory(), last_day = 9
+  for (document, day) in [("D1", 4), ("D2", 2), ("D3", 2), ("D4", 3)] {
+    send_all(edit state, ["CLEAR {document} returned 2026-04-0{day} E2 1 E1 1"])
+    if each(true, false) {
+      send_all(edit state, ["REVERSE {document} wrong entry"])
+    } else {
+      last_day = min(last_day, day)
+    }
+  }
+
+  for day in 1..=5 {
+    reply = last_line(send(edit state, "AMEND E1 100 2026-04-0{day} 2026-06-10"))
+    expect reply.starts_with(if day <= last_day { "OK amended" } else { "ERR dates " })
+  }
 }
 
 test "a declaration stands if its entry is no longer the oldest, or was due before the export" {

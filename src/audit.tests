@@ -173,11 +173,15 @@ test "an entry that a reversed clearance names can't be removed" {
   expect broken_rule(before, after) == "a cleared entry stays"
 }
 
-test "an entry can't be moved past a build or a clearance that took from it" {
+test "an entry can't be moved past a build or an unreversed clearance that took from it" {
   (before, last_day) = match each(0..3) {
     0 => (around_a_seal().1, "2026-03-01")
     1 => (around_a_clearance("duty_paid").1, "2026-06-01")
-    else => (around_a_reversal("returned").1, "2026-06-01")
+    else => {
+      var reversed = around_a_reversal("returned").1
+      send_all(edit reversed, ["CLEAR D2 returned 2026-07-01 E1 10"])
+      (reversed, "2026-07-01")
+    }
   }
 
   (days_past, rule) = each((0, "none"), (1, "no entry is dated after its use"))

@@ -347,14 +347,19 @@ pub spec fn draws_before(declaration: Declaration, day: Date, id: EntryId) -> Bo
   }
 }
 
-// No sealed build from before `day` draws on the entry, and no clearance from before it names it.
+// No sealed build from before `day` draws on the entry, and no unreversed clearance from before it
+// names it.
 pub spec fn is_unused_before(state: State, day: Date, id: EntryId) -> Bool {
   is_undrawn = every shipment: ShipmentId {
     if state.declarations.row(shipment) is some(it) { not draws_before(it, day, id) }
   }
 
   is_undrawn and every document: DocumentId {
-    if state.clearances.row(document) is some(it) and it.quantities.has(id) { day <= it.date }
+    if state.clearances.row(document) is some(it)
+        and it.reversal is none
+        and it.quantities.has(id) {
+      day <= it.date
+    }
   }
 }
 

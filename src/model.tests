@@ -232,7 +232,8 @@ fn Model.fault_in(self, entry: ModelEntry) -> Text? {
   if entry.arrived <= 0 { return "syntax" }
   if entry.deadline < entry.day { return "dates" }
   if entry.open() < 0 { return "excess" }
-  cleared_on = @clearances.filter(it => it.pieces.has(entry.id)).map(it => it.day)
+  unreversed = @clearances.filter(it => it.reversed_row is none)
+  cleared_on = unreversed.filter(it => it.pieces.has(entry.id)).map(it => it.day)
   if (entry.built_into + cleared_on).any(day => day < entry.day) { "dates" } else { none }
 }
 
