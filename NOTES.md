@@ -1,12 +1,11 @@
 # Notes
 
 ## Open questions about the spec
-- **What should happen when an entry's true figures contradict what's been declared or cleared?** The ticket lets `AMEND` replace any values, but rules 1 and 2 outrank it. So it's refused with `ERR excess` for less than the entry has exported, scrapped and paid, and with `ERR dates` for a date after a sealed build that drew on it, or after a clearance that names it. Reversing a clearance frees its quantity but not its date, since its record still names the entry. Nothing undoes a declaration, so some slips can't be mended.
 - **May a deadline be amended to before the export date of a declaration that drew on the entry?** We assume so, since the earlier deadline is the true one. The declaration stands, and nothing marks it as late.
 
 ## Rules that must always hold
 1. For every import entry, what was exported, what was scrapped and what remains add up to exactly what arrived, and what's paid is never more than what remains.
-2. No part comes from an entry dated after its product was built, and no clearance is dated before an entry that it names.
+2. No part comes from an entry dated after its product was built, and no unreversed clearance is dated before an entry that it names, however the entry is amended.
 3. A shipment with an unexplained shortage is never sealed.
 4. A product is expanded by the recipe in force on the day it was built, and all of those parts and its declared scrap are either drawn or shown as short.
 5. No shipment draws on an entry while an older eligible one has anything open. What's open is what remains, less what's paid, and shipments and clearances take only from that.
@@ -20,6 +19,7 @@
 - An entry is for one part. A customs document with several lines is recorded as one entry for each, such as `26-3801-6000123/1`.
 - An entry's quantity, date and deadline can be amended any number of times, even after it's been drawn on or cleared. No history of amendments is kept.
 - Matching, clearing, `STOCK`, the deadline lists and every clearance's `late` go by the amended values. A used-up entry whose quantity is raised is open again.
+- An amendment that contradicts a declaration or an unreversed clearance is refused, even if its figures are the true ones. Nothing undoes a declaration, so some slips can't be mended.
 - An amendment whose quantity is too small and whose date is too late gets `ERR excess`.
 - An entry that's been drawn on or cleared is closed by clearing what's open.
 - An entry whose deadline is before a shipment's export date isn't eligible for it. It stays on the deadline list as overdue, and may still be cleared.

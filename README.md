@@ -97,7 +97,7 @@ A clearance's kind is `returned` or `transferred`, which count as exported, `des
 
 The clerk chooses a clearance's entries, which may be overdue. `late` is the days from the deadline to the document's date, or 0. A clearance is refused with `ERR syntax`, `ERR limit` or `ERR exists`, in that order, or else for its first bad line, with `ERR missing`, `ERR dates` if it's dated before the entry, or `ERR excess` for more than is open. In a list or a ledger, a reversed one's row ends in `reversed`.
 
-An amendment's values are checked as an import's are, with `ERR syntax` and `ERR dates`, and then an unknown entry gets `ERR missing`. Declarations and clearances stand, so the quantity and the date also have to fit them, though the deadline doesn't. It gets `ERR excess` for less than the entry has exported, scrapped and paid, or else `ERR dates` for a date after a sealed build that drew on it, or after a clearance that names it, even a reversed one. From then on, everything goes by the new values, including the `late` of earlier clearances, but a sealed declaration keeps the dates that it showed.
+An amendment's values are checked as an import's are, with `ERR syntax` and `ERR dates`, and then an unknown entry gets `ERR missing`. Declarations and unreversed clearances stand, so the quantity and the date also have to fit them, though the deadline doesn't. It gets `ERR excess` for less than the entry has exported, scrapped and paid, or else `ERR dates` for a date after a sealed build that drew on it, or after an unreversed clearance that names it. From then on, everything goes by the new values, including the `late` of earlier clearances, but a sealed declaration keeps the dates that it showed.
 
 Names have up to 40 letters, digits and `- _ . /`, and case is ignored. Quantities are exact, with up to six decimals, and go up to 10^12. A batch can have 10^9 units, a note 200 bytes, a line 64 KB, a recipe 500 parts, a clearance 500 entries, and a shipment 500 batches and 100,000 `NEED` and `DRAW` rows. Sealing one that large takes about 500 MB, and holds up other clerks for a second or two. A ledger reads each declaration that it lists, which takes about 15 ms for one that large, and other clerks go on meanwhile. An amendment to a later date reads each declaration that draws on the entry, and other clerks' changes wait for it: about 35 ms for each one that large, or 25 ms for 10,000 small ones.
 
@@ -131,7 +131,7 @@ These are proved of `CLEAR` and `REVERSE`:
 These are proved of `AMEND`:
 - It gives the entry just the quantity and dates that were asked for, and never changes what the entry has exported, scrapped or paid. No other command edits that quantity or those dates.
 - It's refused if the entry doesn't exist, or the quantity is less than the entry has exported, scrapped and paid.
-- Any other values that `IMPORT` would take are accepted, as long as the date isn't after a sealed build that drew on the entry, or after a clearance that names it.
+- Any other values that `IMPORT` would take are accepted, as long as the date isn't after a sealed build that drew on the entry, or after an unreversed clearance that names it.
 - The values that an entry already has are accepted, and leave it as it was.
 
 **Where the proofs stop.**
@@ -147,6 +147,6 @@ These are proved of `AMEND`:
 - Fetching a part's entries checks that the store's index gave each one once, under its own name. The proofs about drawing rely on that.
 - Every change is also checked against the rules on charges, eligibility, entries' parts, sealed shipments and clearances' records, by code that shares no arithmetic with sealing or clearing.
 - No entry that a clearance names is removed, even after a reversal. This check and `VOID` use the same index, and that it finds every clearance is only tested.
-- No entry's date is moved past a sealed build that drew on it, or a clearance that names it. This check and `AMEND` use the same two indexes, and that they find every such record is only tested.
+- No entry's date is moved past a sealed build that drew on it, or an unreversed clearance that names it. This check and `AMEND` use the same two indexes, and that they find every such record is only tested.
 
 **Only tested:** everything else, including sign-in, parsing, which commands each stage allows, the deadline list, ledgers and their pages, `late`, the text of replies, loading an earlier version's data, clerks acting at the same time, and surviving crashes and disk faults. Every row of a match, a seal, a clearance, an amendment and a ledger is also compared with a model that draws one piece at a time. That test has fractions, varied recipes and three open shipments, which are revised, canceled and explained again while entries come and go, and are amended, cleared and given back.

@@ -48,15 +48,17 @@ pub fn amend(edit state: State, id: EntryId, amendment: Amendment) -> Reply {
   Reply { rows: [replies.entry_row(entry)], summary: "amended" }
 }
 
-// A reversed clearance counts too, since its record still names the entry.
+// A reversed clearance takes nothing, so it says nothing of when the parts arrived.
 fn check_clearances(state: State, id: EntryId, date: Date) {
   claim if is_unused_before(state, date, id) { succeeds }
 
-  document = state.clearance_naming(id) else return
-  earliest = state.clearance(document)
-  if not earliest.quantities.has(id) { panic("the index gives a clearance that names the entry") }
-  if earliest.date < date {
-    fail Rejection(:dates, "clearance {document}, of {earliest.date}, names {id}")
+  for found in state.clearances.all_by(it => it.by_entry).under(id) {
+    clearance = found.value()
+    if not clearance.quantities.has(id) { panic("the index gives clearances that name the entry") }
+    if clearance.date >= date { return }  // They come in date order.
+    if clearance.reversal is none {
+      fail Rejection(:dates, "clearance {found.key()}, of {clearance.date}, names {id}")
+    }
   }
 }
 

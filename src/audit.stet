@@ -80,7 +80,7 @@ pub fn parts_are_fixed(before: State, after: State) -> Bool {
   })
 }
 
-// No entry is moved past a clearance that names it, or a build that a declaration drew on it for.
+// No entry is moved past an unreversed clearance that names it, or a sealed build that drew on it.
 pub fn dates_stay_in_order(before: State, after: State) -> Bool {
   after.entries.all_changes(before.entries, (id, old_entry, new_entry) => {
     (some(was), some(now)) = (old_entry, new_entry) else return true
@@ -99,7 +99,8 @@ fn is_used_before(state: State, id: EntryId, day: Date) -> Bool {
     if is_drawn_before { return true }
   }
 
-  state.clearances.all_by(it => it.by_entry).under(id).before((id, day)).count() > 0
+  earlier = state.clearances.all_by(it => it.by_entry).under(id).before((id, day))
+  earlier.any(found => found.read(clearance => clearance.reversal is none))
 }
 
 pub fn sealed_shipments_are_fixed(before: State, after: State) -> Bool {

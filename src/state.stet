@@ -150,7 +150,7 @@ pub fn State.clearance(self, document: DocumentId) -> Clearance {
   @clearances.get(document) else fail Rejection(:missing, "there is no clearance {document}")
 }
 
-// The earliest clearance that names the entry, if any does.
+// The earliest clearance that names the entry, reversed or not, if any does.
 pub fn State.clearance_naming(self, id: EntryId) -> DocumentId? {
   @clearances.all_by(it => it.by_entry).under(id).limit(1).keys().first()
 }
