@@ -40,6 +40,19 @@ test "a declaration has one row for all of its draws, and only in the ledgers th
   expect send(edit state, "LEDGER E9") == "ERR missing there is no entry E9"
 }
 
+test "an export is marked late by its entry's present deadline, and its declaration stands" {
+  var state = factory()
+  _ = match_and_seal(edit state, "S1")
+  others = ["LEDGER E2", "SHOW S1"]
+  before = others.map(request => send(edit state, request))
+  for (deadline, mark) in [("05-01", " late=31"), ("05-31", " late=1"), ("06-01", "")] {
+    send_all(edit state, ["AMEND E1 40 2026-01-10 2026-{deadline}"])
+    expect send(edit state, "LEDGER E1").lines()[1..]
+      == ["DECLARED S1 date=2026-06-01 exported=40 scrapped=0{mark}", "OK end"]
+    expect others.map(request => send(edit state, request)) == before
+  }
+}
+
 test "a long ledger comes in pages, each of which begins with the entry" {
   documents = List.filled_by(1_001, i => "D{i.zero_pad(4)}")
   var state = factory()
