@@ -85,6 +85,22 @@ fn busy_ledger() -> State {
   state
 }
 
+test "every row of any kind that's dated after the deadline says by how much, and no other does" {
+  var state = busy_ledger()
+  deadline = date_of(each("2026-01-10", "2026-05-01", "2026-05-02", "2026-05-03", "9999-12-31"))
+  id = each("E1", "E2")
+  send_all(edit state, ["AMEND {id} 100 2026-01-10 {deadline}"])
+  ledger = send(edit state, "LEDGER {id}")
+  for row in ledger.lines()[1..=12] {
+    days = time.days_between(deadline, date_of(field(row, "date") else panic("a row has a date")))
+    expect (field(row, "late") else "0") == "{max(days, 0)}"
+  }
+}
+
+fn field(row: Str, name: Str) -> Text? { (try row.cut_text(" {name}=").1).cut(' ').0 }
+
+fn date_of(text: Str) -> Date { Date.parse(text) else panic("that's a date") }
+
 test "wherever a page ends, the next one goes on from there" {
   state = busy_ledger()
   size = each(1..=13)

@@ -264,9 +264,14 @@ fn Model.ledger_rows(self, entry: ModelEntry) -> List<Text> {
       + it.mark(),
   })
 
+  declared = entry.declared.map(it => {
+    mark = if it.day > entry.deadline { " late={it.day - entry.deadline}" } else { "" }
+    LedgerRow { ..it, text: it.text + mark }
+  })
+
   var rows: List<Text> = [@entry_row(entry)]
   for day in 1..=31 {
-    for source in [entry.declared, cleared] {
+    for source in [declared, cleared] {
       for row in source.filter(it => it.day == day).sorted_by(it => it.name[..]) {
         rows.push(row.text)
       }
