@@ -1,7 +1,7 @@
 # Notes
 
 ## Open questions about the spec
-- **May a deadline be amended to before the export date of a declaration that drew on the entry?** We assume so, since the earlier deadline is the true one. The declaration stands, and nothing marks it as late.
+None.
 
 ## Rules that must always hold
 1. For every import entry, what was exported, what was scrapped and what remains add up to exactly what arrived, and what's paid is never more than what remains.
@@ -12,8 +12,9 @@
 6. No part is accounted for twice. An entry's exported, scrapped and paid quantities are exactly what its sealed declarations and unreversed clearances say, even if clerks act at the same time or the power fails.
 7. A clerk seals only the figures that they reviewed, and a sealed declaration never changes.
 8. A clearance is recorded whole or not at all. It can be reversed once, which gives back all that it took. Its record stays for good, and so does every entry that it names.
-9. Data that an earlier version saved still loads, and gives the same answers.
+9. Data that an earlier version saved still loads, and gives the same answers as if this version had saved it.
 10. An amendment changes no other entry, and never changes its own entry's part or what it has exported, scrapped or paid. An accepted one survives a restart, and a refused one changes nothing.
+11. An entry's ledger marks every export that left after its deadline.
 
 ## Other rules
 - An entry is for one part. A customs document with several lines is recorded as one entry for each, such as `26-3801-6000123/1`.

@@ -21,7 +21,7 @@ pub fn page(state: State, id: EntryId, cursor: Str, size: Int = page_size) -> Li
 
   // The extra row shows whether there's another page. Both lists are in order and the sort is
   // stable, so it only has to go by date.
-  var found = declared(state, id, after, size + 1) + cleared(state, entry, after, size + 1)
+  var found = declared(state, entry, after, size + 1) + cleared(state, entry, after, size + 1)
   found.sort_by(row => row.place.date)
 
   var rows: List<Text> = [replies.entry_row(entry)]
@@ -33,17 +33,17 @@ pub fn page(state: State, id: EntryId, cursor: Str, size: Int = page_size) -> Li
   rows
 }
 
-fn declared(state: State, id: EntryId, after: Place?, limit: Int) -> List<Row> {
-  all = state.declarations.all_by(it => it.by_entry).under(id)
+fn declared(state: State, entry: Entry, after: Place?, limit: Int) -> List<Row> {
+  all = state.declarations.all_by(it => it.by_entry).under(entry.id)
   later = match after {
     none => all
-    some(Place { date, source: :declaration(shipment) }) => all.after((id, date, shipment))
-    some(Place { date, source: :clearance(_) }) => all.after((id, date))
+    some(Place { date, source: :declaration(shipment) }) => all.after((entry.id, date, shipment))
+    some(Place { date, source: :clearance(_) }) => all.after((entry.id, date))
   }
 
   later.limit(limit).map(found => {
     (_, date, shipment) = found.walk_key()
-    text = found.read(declaration => replies.declared_row(declaration, id))
+    text = found.read(declaration => replies.declared_row(declaration, entry))
     Row { place: Place { date, source: :declaration(shipment) }, text }
   })
 }

@@ -95,11 +95,14 @@ pub fn clearance_row(document: DocumentId, clearance: Clearance) -> Text {
   "CLEARANCE {document} kind={clearance.kind.name} date={clearance.date} by={clearance.clerk}"
 }
 
-pub fn declared_row(declaration: Declaration, entry: EntryId) -> Text {
+// An export is late only if the entry's deadline has been amended since the seal.
+pub fn declared_row(declaration: Declaration, entry: Entry) -> Text {
   totals = declaration.totals()
-  total = totals.get(entry) else panic("the declaration draws on the entry")
+  total = totals.get(entry.id) else panic("the declaration draws on the entry")
+  late = entry.days_late(declaration.worksheet.export_date)
+  late_mark = if late > 0 { " late={late}" } else { "" }
   "DECLARED {declaration.worksheet.shipment} date={declaration.worksheet.export_date}"
-    + " {quantities(total.exported, total.scrapped)}"
+    + " {quantities(total.exported, total.scrapped)}{late_mark}"
 }
 
 pub fn cleared_row(document: DocumentId, clearance: Clearance, entry: Entry) -> Text {
