@@ -64,6 +64,11 @@ pub fn column(reply: Str, kind: Str) -> List<Text> {
 
 pub fn last_line(reply: Str) -> Text { reply.cut_last('\n').1 else reply }
 
+// Returns the request in a reply's MORE row.
+pub fn next_request(reply: Str) -> Text {
+  (reply.cut_text("\nMORE ").1 else panic("there's no MORE row")).cut('\n').0
+}
+
 // Matches a shipment that should be ready, and returns the request that would seal it.
 pub fn review(edit state: State, id: Str) -> Text {
   seal_request(id, send(edit state, "MATCH {id}"))

@@ -78,3 +78,18 @@ test "clearances come in pages" {
   expect send(edit state, next_request)
     == "CLEARANCE D1000 kind=returned date=2026-03-01 by=ana\nOK end"
 }
+
+test "a list refuses a stray last word" {
+  var state = desk.factory()
+  request = each(
+    "DEADLINES 2026-05-01 90",
+    "ENTRIES BOLT",
+    "ENTRIES E1",
+    "STOCK BOLT WIRE",
+    "SHIPMENTS sealed",
+    "CLEARANCES 2026-06-01",
+    "LEDGER E1 E2",
+    "LEDGER E9 E2",
+  )
+  expect send(edit state, request).starts_with("ERR syntax ")
+}

@@ -1,7 +1,7 @@
 // These tests run the real main on a simulated network, disk and clock.
 import tasks
 import server/scenarios { checkpoint, power_loss, send_sigterm, set_disk_fault, start, write_bytes }
-import ./desk { last_line, seal_request }
+import ./desk { column, last_line, next_request, seal_request }
 
 with scenarios
 
@@ -136,6 +136,47 @@ test "a shutdown doesn't wait for an idle client" {
     expect since.exit_codes() == [0]
     elapsed_ms = checkpoint().at - since.at
     expect elapsed_ms < 1000
+  })
+}
+
+// ## Lists
+
+// Reads on through any pauses, until the reply ends with `ending`.
+fn send_long(requests: Str, ending: Str = "OK end\n") -> Text {
+  reply = scenarios.write_bytes_until("ana", "{requests}\n", 1m, it => it.bytes().ends_with(ending))
+  reply.bytes().utf8_lossy().trim_end()
+}
+
+test "a cursor outlasts a restart and the row that it follows, and only its own list takes it" {
+  set_time_limit(120s)
+  with_server(() => {
+    ids = List.filled_by(1_500, i => "N{(i + 1).zero_pad(4)}")
+    for line in desk.lamp_factory { expect not send("ana", line).starts_with("ERR") }
+    for group in ids.chunks(500) {
+      imports = group.map(id => "IMPORT {id} NUT 1 2026-01-10 2027-01-10")
+      _ = send_long(imports.join("\n"), ending: "OK imported\n".repeat(500))
+    }
+
+    first = send_long("ENTRIES")
+    expect column(first, "ENTRY")[3..] == ids[..997]
+    more_nuts = next_request(send_long("STOCK NUT"))
+    more_deadlines = next_request(send_long("DEADLINES 2027-01-10"))
+    expect send("ana", "VOID N0997") == "OK voided"
+
+    power_loss()
+    start(["--listen", "127.0.0.1:8090", "--warning-days", "5"])
+    reconnect("ana")
+    second = send_long(next_request(first))
+    expect column(second, "ENTRY") == ids[997..] and second.lines()[503..] == ["OK end"]
+    expect column(send_long(more_nuts), "ENTRY") == ids[1_000..]
+    expect column(send_long(more_deadlines), "NEARING") == ids[998..]
+
+    for misplaced in [
+      next_request(first).replace("ENTRIES ", "SHIPMENTS "),
+      more_nuts.replace("STOCK NUT ", "STOCK BOLT "),
+    ] {
+      expect send("ana", misplaced).starts_with("ERR syntax ")
+    }
   })
 }
 
