@@ -126,7 +126,7 @@ test "wherever a page ends, the next one goes on from there" {
   ]
 }
 
-test "a cursor that isn't this ledger's gets the first page" {
+test "a cursor that isn't this ledger's is refused" {
   var state = busy_ledger()
   cursor = each(
     "x",
@@ -138,5 +138,5 @@ test "a cursor that isn't this ledger's gets the first page" {
     "E1,2026-05-02,S,{"B".repeat(60_000)}",
     "E1,2026-05-02,C,B,B",
   )
-  expect send(edit state, "LEDGER E1 {cursor}") == send(edit state, "LEDGER E1")
+  expect send(edit state, "LEDGER E1 {cursor}").starts_with("ERR syntax ")
 }

@@ -1,4 +1,4 @@
-import ./desk { column, send, state_after }
+import ./desk { column, next_request, send, state_after }
 
 test "a part's stock is listed oldest first, and by name within a day" {
   var state = state_after([
@@ -92,4 +92,50 @@ test "a list refuses a stray last word" {
     "LEDGER E9 E2",
   )
   expect send(edit state, request).starts_with("ERR syntax ")
+}
+
+// The word cut short, or with one character lost, doubled or changed, at each place in turn.
+fn miscopies(word: Str) -> List<Text> {
+  var slips = List<Text>()
+  for at in 0..word.size {
+    (head, here, tail) = (word[..at], word[at..at + 1], word[at + 1..])
+    slips.append([head, tail])
+    for typed in ["", "0", "A", ".", here.repeat(2), here.lower_ascii(), here.upper_ascii()] {
+      slips.push("{head}{typed}{tail}")
+    }
+  }
+
+  slips.filter(slip => slip != word and not slip.is_empty())
+}
+
+test "every list takes its own cursor, but not another list's or a miscopied one" {
+  set_time_limit(120s)
+  var state = desk.factory()
+  for i in 0..=page_size {
+    desk.send_all(edit state, [
+      "IMPORT N{i} NUT 1 2026-01-10 2026-06-01",
+      "OPEN N{i} 2026-06-01",
+      "CLEAR N{i} returned 2026-03-01 E1 0.01 E2 0.01",
+    ])
+  }
+
+  lists = [
+    "ENTRIES",
+    "STOCK NUT",
+    "DEADLINES 2026-06-01",
+    "DEADLINES 2026-06-02",
+    "SHIPMENTS",
+    "CLEARANCES",
+    "LEDGER E1",
+    "LEDGER E2",
+  ]
+  cursors = lists.map(list => Text(next_request(send(edit state, list)).trim_prefix("{list} ")))
+  for at, list in lists {
+    second = send(edit state, "{list.lower_ascii()} {cursors[at]}")
+    expect second.ends_with("\nOK end") and not second.contains("MORE")
+
+    for word in miscopies(cursors[at]) + cursors[..at] + cursors[at + 1..] {
+      expect send(edit state, "{list} {word}").first_bytes(11) == "ERR syntax "
+    }
+  }
 }
