@@ -45,5 +45,6 @@ None.
 - Declarations that were sealed before a reversal or an amendment stand, even if they passed over an entry that's now older and open. Their `DRAW` rows keep the dates that the entries had then.
 - A deadline is nearing within 30 days of the export date, unless the operator changes that number.
 - The deadline list has only entries with something open, most urgent first. It isn't part of the declaration, so `SHOW` doesn't repeat it.
+- A `LEDGER` with both an unknown entry and a bad cursor gets `ERR syntax`.
 - Every clerk may do everything, to any entry, shipment or clearance. Explanations, seals, clearances and reversals carry the clerk's name.
 - A clerk who is silent for 30 minutes is disconnected, and loses nothing.

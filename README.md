@@ -91,6 +91,8 @@ Every line needs its newline, including the last one of a piped file. If a signe
 | `ENTRY entry`, `PARTS product date` | Show an entry, or the recipe in force |
 | `ENTRIES`, `STOCK part`, `DEADLINES date`, `SHIPMENTS`, `CLEARANCES` | List 1,000 rows at a time. If there are more, a `MORE` row has the request to send next |
 
+A `MORE` request ends in a cursor, which has to be sent just as it was given, in the same case. It still works after a restart, or once the row that it follows has gone. In a list or a ledger, any other last word gets `ERR syntax` and no rows, and so does a cursor for another list, part, date or entry. A list's pages aren't a snapshot, so an entry that's amended between two pages may be missed or repeated.
+
 To resolve a shortage, `IMPORT` the entry that was missing, `REVISE` the draft or `EXPLAIN` it, and then `MATCH` again.
 
 A clearance's kind is `returned` or `transferred`, which count as exported, `destroyed`, which counts as scrapped, or `duty_paid`. **Paid** parts still count as remaining, and an entry's **open** quantity is what remains less what's paid. Shipments and clearances take only from that, and `STOCK` and the deadline lists leave out entries with nothing open. While anything is paid, an entry's rows end in `paid=P open=Q`.
@@ -149,4 +151,4 @@ These are proved of `AMEND`:
 - No entry that a clearance names is removed, even after a reversal. This check and `VOID` use the same index, and that it finds every clearance is only tested.
 - No entry's date is moved past a sealed build that drew on it, or an unreversed clearance that names it. This check and `AMEND` use the same two indexes, and that they find every such record is only tested.
 
-**Only tested:** everything else, including sign-in, parsing, which commands each stage allows, the deadline list, ledgers and their pages, `late`, the text of replies, loading an earlier version's data, clerks acting at the same time, and surviving crashes and disk faults. Every row of a match, a seal, a clearance, an amendment and a ledger is also compared with a model that draws one piece at a time. That test has fractions, varied recipes and three open shipments, which are revised, canceled and explained again while entries come and go, and are amended, cleared and given back.
+**Only tested:** everything else, including sign-in, parsing, which commands each stage allows, the deadline list, ledgers, pages and their cursors, `late`, the text of replies, loading an earlier version's data, clerks acting at the same time, and surviving crashes and disk faults. Every row of a match, a seal, a clearance, an amendment and a ledger is also compared with a model that draws one piece at a time. That test has fractions, varied recipes and three open shipments, which are revised, canceled and explained again while entries come and go, and are amended, cleared and given back.

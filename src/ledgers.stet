@@ -1,11 +1,13 @@
 // An entry's ledger, which merges what the declarations and the clearances say of it. Both come
 // from indexes, so no copy has to be kept in step, and older declarations are found too.
 import time { Date }
+import ./cursors { Listing }
 import ./entries { Entry }
 import ./listings { page_size }
 import ./replies
 import ./state { State }
 import ./values { DocumentId, EntryId, ShipmentId }
+import ./words { expected_cursor }
 
 type Source = declaration(ShipmentId) | clearance(DocumentId)
 
@@ -14,10 +16,11 @@ data Place { date: Date, source: Source }
 
 data Row { place: Place, text: Text }
 
-// Returns the entry's own row, and then up to `size` rows from after the cursor.
-pub fn page(state: State, id: EntryId, cursor: Str, size: Int = page_size) -> List<Text> {
+// Returns the entry's own row, and then up to `size` rows from after the position.
+pub fn page(state: State, id: EntryId, position: Str, size: Int = page_size) -> List<Text> {
   entry = state.entry(id)
-  after = read_cursor(id, cursor)
+  after = place_at(position)
+  if after is none and not position.is_empty() { fail expected_cursor() }
 
   // The extra row shows whether there's another page. Both lists are in order and the sort is
   // stable, so it only has to go by date.
@@ -27,7 +30,7 @@ pub fn page(state: State, id: EntryId, cursor: Str, size: Int = page_size) -> Li
   var rows: List<Text> = [replies.entry_row(entry)]
   for row in found.first_items(size) { rows.push(row.text) }
   if found.size > size {
-    rows.push("MORE LEDGER {id} {cursor_at(id, found[size - 1].place)}")
+    rows.push(Listing.ledger(id).more_row(position_of(found[size - 1].place)))
   }
 
   rows
@@ -63,16 +66,15 @@ fn cleared(state: State, entry: Entry, after: Place?, limit: Int) -> List<Row> {
   })
 }
 
-fn cursor_at(id: EntryId, place: Place) -> Text {
+fn position_of(place: Place) -> Text {
   match place.source {
-    :declaration(shipment) => "{id},{place.date},S,{shipment}"
-    :clearance(document) => "{id},{place.date},C,{document}"
+    :declaration(shipment) => "{place.date},S,{shipment}"
+    :clearance(document) => "{place.date},C,{document}"
   }
 }
 
-// As in the other lists, anything but one of this ledger's own cursors gets the first page.
-fn read_cursor(id: EntryId, cursor: Str) -> Place? {
-  [date, tag, name] = (try cursor.strip_prefix("{id},")).split(',').list() else return none
+fn place_at(position: Str) -> Place? {
+  [date, tag, name] = position.split(',').list() else return none
   source: Source = match tag {
     "S" => :declaration(try ShipmentId.of(name))
     "C" => :clearance(try DocumentId.of(name))

@@ -104,9 +104,9 @@ fn date_of(text: Str) -> Date { Date.parse(text) else panic("that's a date") }
 test "wherever a page ends, the next one goes on from there" {
   state = busy_ledger()
   size = each(1..=13)
-  var listed = List<Text>(), cursor = ""
+  var listed = List<Text>(), position = ""
   loop {
-    var rows = page(state, "E1", cursor, size)
+    var rows = page(state, "E1", position, size)
     expect rows.remove(0).starts_with("ENTRY E1 ")
     next = rows.last()?.strip_prefix("MORE LEDGER E1 ") else {
       expect 1 <= rows.size <= size
@@ -115,7 +115,7 @@ test "wherever a page ends, the next one goes on from there" {
     }
 
     expect rows.size == size + 1
-    cursor = next
+    position = Listing.ledger("E1").position_in(next) else panic("it's this ledger's cursor")
     listed.extend(rows[..size])
   }
 
@@ -139,4 +139,8 @@ test "a cursor that isn't this ledger's is refused" {
     "E1,2026-05-02,C,B,B",
   )
   expect send(edit state, "LEDGER E1 {cursor}").starts_with("ERR syntax ")
+
+  // Nor does a right checksum make a position of it.
+  forged = Listing.ledger("E1").more_row(cursor.trim_prefix("E1,")).trim_prefix("MORE ")
+  expect send(edit state, forged).starts_with("ERR syntax ")
 }

@@ -1,6 +1,7 @@
 // Parses a line into a request. README.md lists the commands.
 import time { Date }
 import ./clearances { Kind }
+import ./cursors { Listing }
 import ./entries { Amendment, Entry, NewEntry }
 import ./recipes { Recipe }
 import ./rejection { Rejection }
@@ -10,18 +11,12 @@ import ./words { Words, expected }
 
 pub type Request = query(Query) | command(Command) | quit
 
-// A cursor is empty for a list's first page.
 pub type Query =
   | entry(id: EntryId)
-  | entries(cursor: Text)
-  | stock(part: Part, cursor: Text)
-  | deadlines(day: Date, cursor: Text)
   | parts(product: Product, day: Date)
-  | shipments(cursor: Text)
   | show(id: ShipmentId)
   | clearance(document: DocumentId)
-  | clearances(cursor: Text)
-  | ledger(id: EntryId, cursor: Text)
+  | page(listing: Listing, position: Text)  // The position is empty for the first page.
 
 pub type Command =
   | add_entry(entry: NewEntry)
@@ -63,9 +58,9 @@ pub fn parse(line: [u8]) -> Request {
     "AMEND" => :command(:amend_entry(words.entry(), parse_amendment(edit words)))
     "VOID" => :command(:void_entry(words.entry()))
     "ENTRY" => :query(:entry(words.entry()))
-    "ENTRIES" => :query(:entries(words.next()))
-    "STOCK" => :query(:stock(words.part(), words.next()))
-    "DEADLINES" => :query(:deadlines(words.date(), words.next()))
+    "ENTRIES" => :query(parse_page(:entries, edit words))
+    "STOCK" => :query(parse_page(:stock(words.part()), edit words))
+    "DEADLINES" => :query(parse_page(:deadlines(words.date()), edit words))
     "RECIPE" => :command(:set_recipe(words.product(), words.date(), parse_recipe(edit words)))
     "PARTS" => :query(:parts(words.product(), words.date()))
     "OPEN" => :command(:open(words.shipment(), words.date()))
@@ -90,19 +85,23 @@ pub fn parse(line: [u8]) -> Request {
     "REVISE" => :command(:revise(words.shipment()))
     "SEAL" => :command(:seal(words.shipment(), words.code()))
     "SHOW" => :query(:show(words.shipment()))
-    "SHIPMENTS" => :query(:shipments(words.next()))
+    "SHIPMENTS" => :query(parse_page(:shipments, edit words))
     "CLEAR" =>
       :command(:clear(words.document(), words.kind(), words.date(), parse_quantities(edit words)))
     "REVERSE" => :command(:reverse_clearance(words.document(), words.note("why it's reversed")))
     "CLEARANCE" => :query(:clearance(words.document()))
-    "CLEARANCES" => :query(:clearances(words.next()))
-    "LEDGER" => :query(:ledger(words.entry(), words.next()))
+    "CLEARANCES" => :query(parse_page(:clearances, edit words))
+    "LEDGER" => :query(parse_page(:ledger(words.entry()), edit words))
     "QUIT" => :quit
     else => fail Rejection(:unknown, "there is no such command")
   }
 
   if not words.is_empty() { fail expected("the end of the line") }
   request
+}
+
+fn parse_page(listing: Listing, edit words: Words) -> Query {
+  :page(listing, if words.is_empty() { "" } else { words.position_in(listing) })
 }
 
 fn parse_entry(edit words: Words) -> NewEntry {

@@ -1,4 +1,5 @@
 // The requests that only read.
+import ./cursors { Listing }
 import ./ledgers
 import ./listings { WarningDays }
 import ./protocol { Query }
@@ -9,24 +10,30 @@ import ./values { ShipmentId }
 
 pub fn run(state: State, query: Query, warning_days: WarningDays) -> Reply {
   match query {
-    :entry(id) => listing([replies.entry_row(state.entry(id))])
-    :entries(cursor) => listing(listings.all_entries(state, cursor))
-    :stock(part, cursor) => listing(listings.stock(state, part, cursor))
-    :deadlines(day, cursor) => listing(listings.deadlines(state, day, warning_days, cursor))
+    :entry(id) => reply_with([replies.entry_row(state.entry(id))])
     :parts(product, day) => {
       (since, recipe) = recipes.in_force(state.recipes, product, day)
       Reply { rows: replies.recipe_rows(recipe), summary: "recipe={since}" }
     }
-    :shipments(cursor) => listing(listings.all_shipments(state, cursor))
     :show(id) => show(state, id)
     :clearance(document) =>
       replies.clearance_reply(document, state.clearance(document), state.entries)
-    :clearances(cursor) => listing(listings.all_clearances(state, cursor))
-    :ledger(id, cursor) => listing(ledgers.page(state, id, cursor))
+    :page(listing, position) => reply_with(page(state, listing, position, warning_days))
   }
 }
 
-fn listing(take rows: List<Text>) -> Reply { Reply { rows, summary: "end" } }
+fn reply_with(take rows: List<Text>) -> Reply { Reply { rows, summary: "end" } }
+
+fn page(state: State, listing: Listing, position: Str, warning_days: WarningDays) -> List<Text> {
+  match listing {
+    :entries => listings.all_entries(state, position)
+    :stock(part) => listings.stock(state, part, position)
+    :deadlines(day) => listings.deadlines(state, day, warning_days, position)
+    :shipments => listings.all_shipments(state, position)
+    :clearances => listings.all_clearances(state, position)
+    :ledger(id) => ledgers.page(state, id, position)
+  }
+}
 
 fn show(state: State, id: ShipmentId) -> Reply {
   if state.declarations.get(id) is some(declaration) {
