@@ -156,7 +156,8 @@ test "a reversal needs a clearance, and a note such as an explanation would have
   send_all(edit state, ["CLEAR D1 destroyed 2026-05-01 E1 1"])
   expect send(edit state, "REVERSE D2 wrong") == "ERR missing there is no clearance D2"
 
-  note = each("\u{a0}", "\u{200b}", "a\tb", "x".repeat(201))
+  note = each("\u{a0}", "\u{200b}", "\u{2800}", "a\tb", "x".repeat(201))
   expect send(edit state, "REVERSE D1 {note}").starts_with("ERR syntax ")
+  expect send(edit state, "CLEARANCE D1").ends_with("\nOK cleared")
   expect send(edit state, "REVERSE D1 {"x".repeat(200)}") == "OK reversed"
 }

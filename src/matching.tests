@@ -139,6 +139,20 @@ test "a note that's only a no-break space doesn't explain a shortage" {
   expect last_line(send(edit state, "MATCH S1")) == "OK resolving unexplained=1"
 }
 
+test "a shortage is explained only by a note with something to read" {
+  var state = desk.factory()
+  send_all(edit state, ["BATCH S1 LAMP 2026-03-01 40", "MATCH S1"])
+  request = "EXPLAIN S1 LAMP 2026-03-01 BOLT 10 other"
+  for blank in ["\u{2800}", "\u{1d159}", "\u{fff9}", "\u{13430}", "\u{3164}", "\u{301}", "..."] {
+    expect send(edit state, "{request} {blank}").starts_with("ERR syntax ")
+    expect last_line(send(edit state, "MATCH S1")) == "OK resolving unexplained=1"
+  }
+
+  note = each("ñ", "发票", "#118")
+  expect send(edit state, "{request} {note}") == "OK resolving"
+  expect desk.match_and_seal(edit state, "S1").contains(" by=ana note={note}\n")
+}
+
 test "an explanation outlasts a revision that leaves its shortage as it was" {
   var state = short_of_bolts()
   send_all(edit state, ["MATCH S1", explain_bolts, "REVISE S1", "BATCH S1 LAMP 2026-04-01 1"])
