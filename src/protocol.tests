@@ -34,8 +34,28 @@ test "a note is refused if Unicode says that none of it can be seen" {
   }
 }
 
-test "a note with anything to see is kept as it was typed" {
-  typed = each("7", "-", "Peña", "发票", "factura\u{a0}118", "\u{feff}x\u{a0}")
+fn is_accepted(line: Str) -> Bool {
+  _ = parse(line) catch rejection {
+    expect rejection.code == :syntax
+    return false
+  }
+
+  true
+}
+
+test "of all Unicode's characters, just the visible letters and decimal digits make a note" {
+  set_time_limit(120s)
+  readable = ["Lu", "Ll", "Lt", "Lm", "Lo", "Nd"]
+  hangul_fillers = [0x115f, 0x1160, 0x3164, 0xffa0]  // the letters that are meant to be invisible
+  for code in 0..=0x10ffff {
+    c = Char.of(u32(code)) else continue
+    is_note = readable.has(unicode.category(c).label) and not hangul_fillers.has(code)
+    expect (code, is_accepted("REVERSE D1 {c}")) == (code, is_note)
+  }
+}
+
+test "a note with a letter or a digit is kept as it was typed" {
+  typed = each("7", "-7", "(٧)", "Peña", "发票", "factura\u{a0}118", "\u{feff}x\u{a0}")
   expect explain_with(typed) is :command(:explain(_, _, _, _, _, note)) and note == typed
 }
 
