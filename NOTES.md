@@ -1,7 +1,7 @@
 # Notes
 
 ## Open questions about the spec
-None.
+- **Should the two blank Egyptian hieroglyphs, U+13441 and U+13442, count as letters in a note?** Unicode calls them letters and doesn't list them as invisible, so the owner's rule accepts them, though a font that has them draws nothing. We follow the rule.
 
 ## Rules that must always hold
 1. For every import entry, what was exported, what was scrapped and what remains add up to exactly what arrived, and what's paid is never more than what remains.
@@ -35,7 +35,7 @@ None.
 - Scrap has to be of a part in the batch's recipe. Once declared, it's drawn even if a corrected recipe drops that part.
 - A clerk's signed note explains a shortage. It's printed on the declaration, and draws on no entry.
 - A shortage explained as `duty_paid` isn't compared with paid parts, since its duty may have been paid on an import that was never recorded here.
-- An explanation or a reversal needs a note, which can't be only spaces or invisible characters.
+- A stored note with no letter or digit still explains its shortage, even in a shipment that isn't sealed yet.
 - An explanation covers a whole shortage. It lapses at the first match that finds a different quantity short.
 - Explaining a shortage of a ready shipment again replaces the explanation, and takes the shipment back to resolving.
 - A shipment with no batches can't be matched.

@@ -101,6 +101,8 @@ The clerk chooses a clearance's entries, which may be overdue. `late` is the day
 
 An amendment's values are checked as an import's are, with `ERR syntax` and `ERR dates`, and then an unknown entry gets `ERR missing`. Declarations and unreversed clearances stand, so the quantity and the date also have to fit them, though the deadline doesn't. It gets `ERR excess` for less than the entry has exported, scrapped and paid, or else `ERR dates` for a date after a sealed build that drew on it, or after an unreversed clearance that names it. From then on, everything goes by the new values, including the `late` of earlier clearances, but a sealed declaration keeps the dates that it showed. If its export date is now N days after the deadline, its `DECLARED` row in that entry's ledger ends in `late=N`. One that's in time has no `late`.
 
+The note of an `EXPLAIN` or a `REVERSE` needs at least one letter or decimal digit, in any script, or it gets `ERR syntax`. Characters that Unicode lists as invisible, such as the Hangul filler U+3164, don't count as letters. Notes that are already stored stay valid.
+
 Names have up to 40 letters, digits and `- _ . /`, and case is ignored. Quantities are exact, with up to six decimals, and go up to 10^12. A batch can have 10^9 units, a note 200 bytes, a line 64 KB, a recipe 500 parts, a clearance 500 entries, and a shipment 500 batches and 100,000 `NEED` and `DRAW` rows. Sealing one that large takes about 500 MB, and holds up other clerks for a second or two. A ledger reads each declaration that it lists, which takes about 15 ms for one that large, and other clerks go on meanwhile. An amendment to a later date reads each declaration that draws on the entry, and other clerks' changes wait for it: about 35 ms for each one that large, or 25 ms for 10,000 small ones.
 
 Data from before clearances loads as it is, and the first start indexes its declarations. The earlier version refuses data that has a clearance, so going back to it takes a backup.

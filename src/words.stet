@@ -79,15 +79,20 @@ pub fn Words.position_in(edit self, listing: Listing) -> Text {
   listing.position_in(@next()) else fail expected_cursor()
 }
 
-// A note is the rest of the line. A blank one is refused here and not by its type, since a stored
-// declaration that has one must still be readable.
+// A note is the rest of the line. One with nothing to read is refused here and not by its type,
+// since a stored record that has one must still load.
 pub fn Words.note(edit self, subject: Str) -> Note {
-  if @rest.char_list().all(c => c.is_space() or unicode.is_default_ignorable(c)) {
-    fail expected("a note that says {subject}")
+  if not @rest.char_list().any(c => is_readable(c)) {
+    fail expected("a note that says {subject}, with at least one letter or digit")
   }
 
   Note.of(replace(edit @rest, ""))
     else fail expected("a note of up to {values.max_note_size} bytes, with no control characters")
+}
+
+// A few letters, such as the Hangul filler, are invisible.
+fn is_readable(c: Char) -> Bool {
+  (unicode.is_letter(c) or unicode.is_digit(c)) and not unicode.is_default_ignorable(c)
 }
 
 fn parse_units(word: Str) -> Units? { Units.of(try word.parse_digits(10)) }

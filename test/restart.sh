@@ -96,3 +96,16 @@ kill_server
 start_server
 expect_reply 'ENTRY E2' '* date=2026-03-01 deadline=2026-06-30 arrived=90.5 * remaining=77.5?OK end'
 stop_server
+
+# An earlier version saved this, with a Braille blank as the note of D1's reversal and of the
+# shortages in S1, which is sealed, and S2, which isn't.
+rm -r data
+tar -xzf "$(dirname "$0")/data/blank-notes.tar.gz"
+blank=$'\xe2\xa0\x80'
+
+start_server
+expect_reply 'CLEARANCE D1' "*REVERSED by=ana note=$blank?OK reversed"
+expect_reply 'SHOW S1' "* by=ana note=$blank?OK sealed"
+expect_reply 'MATCH S2' '*OK ready code=*'
+expect_reply "SEAL S2 ${reply##*=}" "* by=ana note=$blank?OK sealed"
+stop_server
