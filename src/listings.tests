@@ -52,6 +52,16 @@ test "a long list comes in pages, which leave nothing out" {
   }
 }
 
+test "a seal's MORE row gets the rest of its deadline list" {
+  var state = desk.factory()
+  for i in 0..page_size {
+    desk.send_all(edit state, ["IMPORT N{i} NUT 1 2026-01-01 2026-06-01"])
+  }
+
+  request = next_request(desk.match_and_seal(edit state, "S1"))
+  expect column(send(edit state, request), "NEARING") == ["E1", "E2"]
+}
+
 test "clearances are listed by name, and a reversed one is marked" {
   var state = desk.factory()
   expect send(edit state, "CLEARANCES") == "OK end"

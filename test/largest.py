@@ -84,6 +84,8 @@ def most_needs(clerk):
     clerk.ask(f"AMEND {parts[-1]} {10**12} 2026-03-02 9999-12-31", "ERR dates")
     amended = clerk.ask(f"AMEND {parts[-1]} {10**12} 2026-03-01 9999-12-31")
     assert amended[0].endswith(f"remaining={10**12 - batches}")
+    clerk.ask(f"AMEND {parts[-1]} {batches} 0001-01-01 0001-01-01")
+    assert clerk.ask(f"LEDGER {parts[-1]}")[1:] == [f"{declared} late=739767", "OK end"]
     return rows
 
 
@@ -139,6 +141,18 @@ def read_clearances(clerk):
     return rows
 
 
+def amend_past_reversals(clerk):
+    """One clearance that stands behind all the reversed ones still limits the date."""
+    amend = f"AMEND {name('L', 0)} {10**12} 2026-07-02 2026-07-02"
+    ask_together([f"REVERSE {name('D', i)} wrong entry" for i in range(PAGE_SIZE - 1)])
+    clerk.ask(amend, f"ERR dates clearance {name('D', PAGE_SIZE - 1)},")
+    clerk.ask(f"REVERSE {name('D', PAGE_SIZE - 1)} {'.' * 65_000}", "ERR syntax")
+    clerk.ask(f"REVERSE {name('D', PAGE_SIZE - 1)} {'.' * 199}x")
+    started = time.monotonic()
+    clerk.ask(amend, "OK amended")
+    print(f"amended past {PAGE_SIZE + 1} reversed clearances in {time.monotonic() - started:.2f} s")
+
+
 def run_server(work):
     command = [os.environ["PROGRAM"], "--listen", f"127.0.0.1:{os.environ['PORT']}"]
     environment = {**os.environ, "TOKENS": f"ana:{TOKEN}"}
@@ -160,3 +174,4 @@ assert shown == sealed, "a declaration changed after a restart"
 
 cleared = run_server(largest_clearances)
 assert run_server(read_clearances) == cleared, "a clearance changed after a restart"
+run_server(amend_past_reversals)
