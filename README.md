@@ -103,7 +103,7 @@ An amendment's values are checked as an import's are, with `ERR syntax` and `ERR
 
 The note of an `EXPLAIN` or a `REVERSE` needs at least one letter or decimal digit, in any script, or it gets `ERR syntax`. Characters that Unicode lists as invisible, such as the Hangul filler U+3164, don't count as letters. Notes that are already stored stay valid.
 
-Names have up to 40 letters, digits and `- _ . /`, and case is ignored. Quantities are exact, with up to six decimals, and go up to 10^12. A batch can have 10^9 units, a note 200 bytes, a line 64 KB, a recipe 500 parts, a clearance 500 entries, and a shipment 500 batches and 100,000 `NEED` and `DRAW` rows. Sealing one that large takes about 500 MB, and holds up other clerks for a second or two. A ledger reads each declaration that it lists, which takes about 15 ms for one that large, and other clerks go on meanwhile. An amendment to a later date reads each declaration that draws on the entry, and other clerks' changes wait for it: about 35 ms for each one that large, or 25 ms for 10,000 small ones.
+Names have up to 40 letters, digits and `- _ . /`, and case is ignored. Quantities are exact, with up to six decimals, and go up to 10^12. A batch can have 10^9 units, a note 200 bytes, a line 64 KB, a recipe 500 parts, a clearance 500 entries, and a shipment 500 batches and 100,000 `NEED` and `DRAW` rows. Sealing one that large takes about 500 MB, and holds up other clerks for a second or two. A ledger reads each declaration that it lists, which takes about 15 ms for one that large, and other clerks go on meanwhile. An amendment to a later date reads each declaration that draws on the entry, and other clerks' changes wait for it: about 35 ms for each one that large, or 25 ms for 10,000 small ones. It also reads each reversed clearance that it moves past, which takes about 60 ms for 1,000 of the largest.
 
 Data from before clearances loads as it is, and the first start indexes its declarations. The earlier version refuses data that has a clearance, so going back to it takes a backup.
 
@@ -139,7 +139,7 @@ These are proved of `AMEND`:
 - The values that an entry already has are accepted, and leave it as it was.
 
 **Where the proofs stop.**
-- The rules on dates are proved for the moment of a seal or a clearance, and not for after an amendment. That an amended date still fits those records is tested, and checked as it runs. An amended deadline isn't compared with them at all, so it may be before a sealed export.
+- The rules on dates are proved for the moment of a seal or a clearance, and not for after an amendment. That an amended date still fits those records is tested, and checked as it runs. An amended deadline isn't compared with them at all, so it may be before a sealed export. That the ledger then marks that export as late is only tested.
 - The proofs begin with a parsed request, a clerk's name and the stored rows, and end before a reply's text. They take the store's word for what its tables do, and don't rule out a panic or running out of memory.
 - "Accepted" means that the command's own code accepts it. That a request reaches that code, and then passes the checks below and is saved, is only tested. So are when a `MATCH` is accepted, and which error a refused request gets.
 - That `IMPORT`, `RECIPE`, a draft's commands and `EXPLAIN` store what was typed is only tested. Nor is it proved that other commands never lose a recipe, a draft or an unused entry.
@@ -153,4 +153,4 @@ These are proved of `AMEND`:
 - No entry that a clearance names is removed, even after a reversal. This check and `VOID` use the same index, and that it finds every clearance is only tested.
 - No entry's date is moved past a sealed build that drew on it, or an unreversed clearance that names it. This check and `AMEND` use the same two indexes, and that they find every such record is only tested.
 
-**Only tested:** everything else, including sign-in, parsing, which commands each stage allows, the deadline list, ledgers, pages and their cursors, `late`, the text of replies, loading an earlier version's data, clerks acting at the same time, and surviving crashes and disk faults. Every row of a match, a seal, a clearance, an amendment and a ledger is also compared with a model that draws one piece at a time. That test has fractions, varied recipes and three open shipments, which are revised, canceled and explained again while entries come and go, and are amended, cleared and given back.
+**Only tested:** everything else, including sign-in, unfinished lines, parsing, the rule for notes, which commands each stage allows, the deadline list, ledgers, pages and their cursors, `late`, the text of replies, loading an earlier version's data, clerks acting at the same time, and surviving crashes and disk faults. Every row of a match, a seal, a clearance, an amendment and a ledger is also compared with a model that draws one piece at a time. That test has fractions, varied recipes and three open shipments, which are revised, canceled and explained again while entries come and go, and are amended, cleared and given back.

@@ -1,4 +1,5 @@
 # Reviews
+Since these reviews, the bug and cases 1, 2, 10 and 21 have been fixed. The owner has decided that the other cases stand as built.
 
 ## 2027-01-07, at 0e47e66 (after amendments)
 This found one minor bug. It found no wrong quantity, no wrong draw and no panic.
