@@ -1,8 +1,5 @@
 # Notes
 
-## Open questions about the spec
-- **Should the two blank Egyptian hieroglyphs, U+13441 and U+13442, count as letters in a note?** Unicode calls them letters and doesn't list them as invisible, so the owner's rule accepts them, though a font that has them draws nothing. We follow the rule.
-
 ## Rules that must always hold
 1. For every import entry, what was exported, what was scrapped and what remains add up to exactly what arrived, and what's paid is never more than what remains.
 2. No part comes from an entry dated after its product was built, and no unreversed clearance is dated before an entry that it names, however the entry is amended.
@@ -17,34 +14,36 @@
 11. An entry's ledger marks every export that left after its deadline.
 
 ## Other rules
+Entries:
 - An entry is for one part. A customs document with several lines is recorded as one entry for each, such as `26-3801-6000123/1`.
-- An entry's quantity, date and deadline can be amended any number of times, even after it's been drawn on or cleared. No history of amendments is kept.
-- Matching, clearing, `STOCK`, the deadline lists and every clearance's `late` go by the amended values. A used-up entry whose quantity is raised is open again.
-- An amendment that contradicts a declaration or an unreversed clearance is refused, even if its figures are the true ones. Nothing undoes a declaration, so some slips can't be mended.
-- An amendment whose quantity is too small and whose date is too late gets `ERR excess`.
+- A deadline can't be before its entry's date. Dates are as the clerk supplies them, and aren't compared with today's.
+- An entry can be amended any number of times, and no history of that is kept.
 - An entry that's been drawn on or cleared is closed by clearing what's open.
-- An entry whose deadline is before a shipment's export date isn't eligible for it. It stays on the deadline list as overdue, and may still be cleared.
-- An entry dated on the build day is eligible, and so is one whose deadline is the export date. A deadline can't be before its entry's date.
-- Entries with the same date are drawn on in the order of their names, compared as text.
-- Within a shipment, the earliest build draws first, and by product name within a day. A batch's products draw before its scrap.
-- Matching reserves nothing. The first shipment to be sealed gets the parts, even if another was built earlier, and a clearance can take them from a ready shipment.
-- A batch needs a recipe in force on its build day, and can't be built after the export date. Dates are as the clerk supplies them, and aren't compared with today's.
+
+Recipes and drafts:
 - Recipes are flat: one lists imported parts directly, and a part has no recipe of its own.
 - A recipe for the same product and date replaces the earlier one, for every shipment that isn't sealed. Recipes can't be removed.
-- Scrap is declared for each shipment. If one build is split over two and both declare its scrap, it's drawn twice.
+- A batch needs a recipe in force on its build day, and can't be built after the export date.
 - Scrap has to be of a part in the batch's recipe. Once declared, it's drawn even if a corrected recipe drops that part.
-- A clerk's signed note explains a shortage. It's printed on the declaration, and draws on no entry.
-- A shortage explained as `duty_paid` isn't compared with paid parts, since its duty may have been paid on an import that was never recorded here.
-- A stored note with no letter or digit still explains its shortage, even in a shipment that isn't sealed yet.
+- Scrap is declared for each shipment. If one build is split over two and both declare its scrap, it's drawn twice.
+
+Matching:
+- A shipment with no batches can't be matched.
+- An entry is eligible if it's dated on or before the build day, and its deadline is on or after the export date.
+- Entries of the same date are drawn on by name, and batches of the same day draw by product name. Names are compared as text. A batch's products draw before its scrap.
+- Matching reserves nothing. The first shipment to be sealed gets the parts, even if another was built earlier. A clearance takes from what's open when it's recorded, whatever its date, and so can take parts from a ready shipment.
+
+Explanations:
+- An explanation is printed on the declaration. It draws on no entry, and one for `duty_paid` isn't compared with paid parts.
 - An explanation covers a whole shortage. It lapses at the first match that finds a different quantity short.
 - Explaining a shortage of a ready shipment again replaces the explanation, and takes the shipment back to resolving.
-- A shipment with no batches can't be matched.
-- A clearance that's both malformed and over 500 entries gets `ERR syntax`.
+- The blank Egyptian hieroglyphs, U+13441 and U+13442, count as letters in a note.
+
+Clearances and lists:
 - A clearance may have the same name as an entry or a shipment.
-- A clearance takes from what's open when it's recorded, whatever its date.
-- Declarations that were sealed before a reversal or an amendment stand, even if they passed over an entry that's now older and open. Their `DRAW` rows keep the dates that the entries had then.
-- A deadline is nearing within 30 days of the export date, unless the operator changes that number.
-- The deadline list has only entries with something open, most urgent first. It isn't part of the declaration, so `SHOW` doesn't repeat it.
-- A `LEDGER` with both an unknown entry and a bad cursor gets `ERR syntax`.
+- The deadline list has the most urgent entry first. It isn't part of the declaration, so `SHOW` doesn't repeat it.
+- A `LEDGER` with both an unknown entry and a miscopied cursor gets `ERR syntax`.
+
+Clerks:
 - Every clerk may do everything, to any entry, shipment or clearance. Explanations, seals, clearances and reversals carry the clerk's name.
 - A clerk who is silent for 30 minutes is disconnected, and loses nothing.
