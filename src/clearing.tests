@@ -85,6 +85,19 @@ test "an entry that a clearance names can't be voided, and its neighbors can" {
   expect send(edit state, "VOID E1") == "OK voided"
 }
 
+test "a refused void names the earliest clearance, even a reversed one, before any declaration" {
+  var state = factory()
+  _ = match_and_seal(edit state, "S1")
+  expect send(edit state, "VOID E1") == "ERR drawn a declaration draws on E1"
+
+  send_all(edit state, [
+    "CLEAR D2 RETURNED 2026-06-05 E1 1",
+    "CLEAR D1 destroyed 2026-06-09 E1 1",
+    "REVERSE D2 wrong entry",
+  ])
+  expect send(edit state, "VOID E1") == "ERR drawn clearance D2 names E1"
+}
+
 test "paid parts still remain, but neither a shipment nor a clearance can take them" {
   var state = factory()
   send_all(edit state, ["CLEAR D1 duty_paid 2026-05-01 E1 70"])

@@ -69,6 +69,21 @@ test "a long ledger comes in pages, each of which begins with the entry" {
     == [entry_row, "CLEARED D1000 kind=returned date=2026-03-01 quantity=0.01 late=0", "OK end"]
 }
 
+test "a ledger's cursor keeps its form, so one that a clerk already has still works" {
+  var state = factory()
+  for i in 1..=1_001 {
+    send_all(edit state, ["CLEAR D{i.zero_pad(4)} returned 2026-03-01 E1 0.01"])
+  }
+
+  request = "LEDGER E1 2026-03-01,C,D1000.5e691ac1"
+  expect send(edit state, "LEDGER E1").ends_with("\nMORE {request}\nOK end")
+  expect send(edit state, request) == """
+    ENTRY E1 BOLT date=2026-01-10 deadline=2026-06-10 arrived=100 exported=10.01 scrapped=0 remaining=89.99
+    CLEARED D1001 kind=returned date=2026-03-01 quantity=0.01 late=0
+    OK end
+    """
+}
+
 // On each of three days, E1 has two declarations and two clearances, which share their names. The
 // later days have the earlier names.
 fn busy_ledger() -> State {
@@ -143,4 +158,19 @@ test "a cursor that isn't this ledger's is refused" {
   // Nor does a right checksum make a position of it.
   forged = Listing.ledger("E1").more_row(cursor.trim_prefix("E1,")).trim_prefix("MORE ")
   expect send(edit state, forged).starts_with("ERR syntax ")
+}
+
+test "a cursor's checksum is tested first, then the line's end, the entry and the position" {
+  var state = factory()
+  bad_cursor = "ERR syntax expected the end of the line, or the cursor from this list's MORE row"
+  (on_e1, on_e9) = (forged_request("E1", "x"), forged_request("E9", "x"))
+  expect send(edit state, "LEDGER E9 x.00000000 y") == bad_cursor
+  expect send(edit state, "{on_e9} y") == "ERR syntax expected the end of the line"
+  expect send(edit state, on_e9) == "ERR missing there is no entry E9"
+  expect send(edit state, on_e1) == bad_cursor
+}
+
+// A request for a page of the entry's ledger, with the right checksum for any position.
+fn forged_request(id: EntryId, position: Str) -> Text {
+  Listing.ledger(id).more_row(position).trim_prefix("MORE ")
 }

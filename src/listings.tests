@@ -89,6 +89,42 @@ test "clearances come in pages" {
     == "CLEARANCE D1000 kind=returned date=2026-03-01 by=ana\nOK end"
 }
 
+test "shipments are listed by name, each with its stage" {
+  var state = desk.factory()
+  desk.send_all(edit state, [
+    "OPEN S2 2026-06-01",
+    "BATCH S2 LAMP 2026-03-01 40",
+    "MATCH S2",
+    "OPEN S3 2026-06-02",
+    "BATCH S3 LAMP 2026-03-01 1",
+    "MATCH S3",
+    "OPEN S10 2026-06-03",
+  ])
+  _ = desk.match_and_seal(edit state, "S1")
+  expect send(edit state, "SHIPMENTS") == """
+    SHIPMENT S1 export=2026-06-01 stage=sealed
+    SHIPMENT S10 export=2026-06-03 stage=draft
+    SHIPMENT S2 export=2026-06-01 stage=resolving
+    SHIPMENT S3 export=2026-06-02 stage=ready
+    OK end
+    """
+}
+
+test "shipments come in pages" {
+  var state = desk.factory()
+  for i in 1..=1_001 {
+    desk.send_all(edit state, ["OPEN T{i.zero_pad(4)} 2026-06-01"])
+  }
+
+  first = send(edit state, "SHIPMENTS")
+  expect column(first, "SHIPMENT").last() == "T0999"
+  expect send(edit state, next_request(first)) == """
+    SHIPMENT T1000 export=2026-06-01 stage=draft
+    SHIPMENT T1001 export=2026-06-01 stage=draft
+    OK end
+    """
+}
+
 test "a list refuses a stray last word" {
   var state = desk.factory()
   request = each(

@@ -91,6 +91,15 @@ test "a signed-in clerk's typing mistakes leave the connection open, and QUIT cl
   })
 }
 
+test "bytes that aren't text are refused, and leave the connection open" {
+  with_server(() => {
+    for line in desk.lamp_factory { expect not send("ana", line).starts_with("ERR") }
+    reply = write_bytes("ana", concat(["ENTRY ", [0xff], "\n"]), 1s)
+    expect reply.bytes() == "ERR unknown a request has to be UTF-8\n"
+    expect last_line(send("ana", "ENTRY E3")) == "OK end"
+  })
+}
+
 test "a request that's cut off by a dropped connection isn't run" {
   with_server(() => {
     _ = write_bytes("ana", "RECIPE LAMP 2026-01-01 BOLT 4", 1s)

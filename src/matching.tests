@@ -168,3 +168,33 @@ test "an explanation lapses for good when its shortage grows or shrinks" {
     expect last_line(send(edit state, "MATCH S1")) == "OK resolving unexplained=1"
   }
 }
+
+// S1 is ten bolts short, and Ana has explained that.
+fn explained_factory() -> State {
+  var state = desk.factory()
+  send_all(edit state, [
+    "BATCH S1 LAMP 2026-03-01 40",
+    "MATCH S1",
+    "EXPLAIN S1 LAMP 2026-03-01 BOLT 10 DOMESTIC Invoice  118",
+  ])
+  state
+}
+
+test "case is ignored in a cause and a code, but a note keeps its capitals and spaces" {
+  var state = explained_factory()
+  code = "8db4d6fc0b39aa43b2e76d435fb966f2c0c43fad1ff6ec0cc2b7ad19c171a336"
+  reply = send(edit state, "MATCH S1")
+  expect reply.lines()
+    .has("EXPLAINED LAMP 2026-03-01 BOLT 10 cause=domestic by=ana note=Invoice  118")
+  expect last_line(reply) == "OK ready code={code}"
+  expect last_line(send(edit state, "seal s1 {code.upper_ascii()}")) == "OK sealed"
+}
+
+test "an explanation goes with its batch, and so does scrap" {
+  var state = explained_factory()
+  removal = each(["CANCEL S1", "OPEN S1 2026-06-01"], ["REVISE S1", "DROP S1 LAMP 2026-03-01"])
+  send_all(edit state, ["MATCH S1", removal[0], removal[1], "BATCH S1 LAMP 2026-03-01 40"])
+  reply = send(edit state, "MATCH S1")
+  expect reply.contains("\nSHORT LAMP 2026-03-01 BOLT 10\nNEED WIRE used=50 scrap=0\n")
+  expect last_line(reply) == "OK resolving unexplained=1"
+}

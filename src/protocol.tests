@@ -20,6 +20,19 @@ test "a missing, extra or malformed argument is refused" {
   expect parse(line) fails Rejection { code: :syntax, .. }
 }
 
+test "if it's both too long and malformed, a recipe is over its limit and a clearance is malformed" {
+  pairs = List.filled_by(500, i => "P{i + 1} 1").join(" ") + " P1 1"
+  expect parse("RECIPE FAN 2026-01-01 {pairs}") fails Rejection {
+    code: :limit,
+    message: "a recipe can have 500 parts",
+  }
+
+  expect parse("CLEAR D3 returned 2026-06-05 {pairs}") fails Rejection {
+    code: :syntax,
+    message: "P1 is listed twice",
+  }
+}
+
 fn explain_with(note: Str) -> Request { parse("EXPLAIN S1 LAMP 2026-03-01 BOLT 7 other {note}") }
 
 test "a note is refused if Unicode says that none of it can be seen" {
