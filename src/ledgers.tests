@@ -1,3 +1,4 @@
+import time { Date }
 import ./desk { column, factory, match_and_seal, send, send_all }
 
 test "a ledger goes by date, then declarations first, then by name" {
@@ -119,19 +120,20 @@ fn date_of(text: Str) -> Date { Date.parse(text) else panic("that's a date") }
 test "wherever a page ends, the next one goes on from there" {
   state = busy_ledger()
   size = each(1..=13)
-  var listed = List<Text>(), position = ""
+  var listed = List<Text>(), cursor: Cursor? = none
   loop {
-    var rows = page(state, "E1", position, size)
-    expect rows.remove(0).starts_with("ENTRY E1 ")
-    next = rows.last()?.strip_prefix("MORE LEDGER E1 ") else {
+    found = page(state, "E1", cursor, size)
+    expect found.items[0].starts_with("ENTRY E1 ")
+    rows = found.items[1..]
+    listed.extend(rows)
+    position = found.next else {
       expect 1 <= rows.size <= size
-      listed.append(rows)
       break
     }
 
-    expect rows.size == size + 1
-    position = Listing.ledger("E1").position_in(next) else panic("it's this ledger's cursor")
-    listed.extend(rows[..size])
+    expect rows.size == size
+    word = cursors.request_after("LEDGER E1", position).trim_prefix("LEDGER E1 ")
+    cursor = cursors.parse("LEDGER E1", word)
   }
 
   expect listed.map(row => row.split(' ').list()[..2].join(" ")) == [
@@ -156,7 +158,7 @@ test "a cursor that isn't this ledger's is refused" {
   expect send(edit state, "LEDGER E1 {cursor}").starts_with("ERR syntax ")
 
   // Nor does a right checksum make a position of it.
-  forged = Listing.ledger("E1").more_row(cursor.trim_prefix("E1,")).trim_prefix("MORE ")
+  forged = forged_request("E1", cursor.trim_prefix("E1,"))
   expect send(edit state, forged).starts_with("ERR syntax ")
 }
 
@@ -172,5 +174,5 @@ test "a cursor's checksum is tested first, then the line's end, the entry and th
 
 // A request for a page of the entry's ledger, with the right checksum for any position.
 fn forged_request(id: EntryId, position: Str) -> Text {
-  Listing.ledger(id).more_row(position).trim_prefix("MORE ")
+  cursors.request_after("LEDGER {id}", position)
 }

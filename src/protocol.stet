@@ -1,8 +1,9 @@
 // Parses a line into a request. README.md lists the commands.
 import time { Date }
 import ./clearances { Kind }
-import ./cursors { Listing }
+import ./cursors { Cursor }
 import ./entries { Amendment, Entry, NewEntry }
+import ./listings { Listing }
 import ./recipes { Recipe }
 import ./rejection { Rejection }
 import ./shipments { BatchId, Cause }
@@ -16,7 +17,7 @@ pub type Query =
   | parts(product: Product, day: Date)
   | show(id: ShipmentId)
   | clearance(document: DocumentId)
-  | page(listing: Listing, position: Text)  // The position is empty for the first page.
+  | page(listing: Listing, cursor: Cursor?)  // The first page has no cursor.
 
 pub type Command =
   | add_entry(entry: NewEntry)
@@ -101,7 +102,10 @@ pub fn parse(line: [u8]) -> Request {
 }
 
 fn parse_page(listing: Listing, edit words: Words) -> Query {
-  :page(listing, if words.is_empty() { "" } else { words.position_in(listing) })
+  :page(
+    listing,
+    if words.is_empty() { none } else { cursors.parse(listing.request(), words.next()) },
+  )
 }
 
 fn parse_entry(edit words: Words) -> NewEntry {

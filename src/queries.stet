@@ -1,6 +1,4 @@
 // The requests that only read.
-import ./cursors { Listing }
-import ./ledgers
 import ./listings { WarningDays }
 import ./protocol { Query }
 import ./recipes
@@ -18,22 +16,11 @@ pub fn run(state: State, query: Query, warning_days: WarningDays) -> Reply {
     :show(id) => show(state, id)
     :clearance(document) =>
       replies.clearance_reply(document, state.clearance(document), state.entries)
-    :page(listing, position) => reply_with(page(state, listing, position, warning_days))
+    :page(listing, cursor) => reply_with(listings.page(state, listing, cursor, warning_days))
   }
 }
 
 fn reply_with(take rows: List<Text>) -> Reply { Reply { rows, summary: "end" } }
-
-fn page(state: State, listing: Listing, position: Str, warning_days: WarningDays) -> List<Text> {
-  match listing {
-    :entries => listings.all_entries(state, position)
-    :stock(part) => listings.stock(state, part, position)
-    :deadlines(day) => listings.deadlines(state, day, warning_days, position)
-    :shipments => listings.all_shipments(state, position)
-    :clearances => listings.all_clearances(state, position)
-    :ledger(id) => ledgers.page(state, id, position)
-  }
-}
 
 fn show(state: State, id: ShipmentId) -> Reply {
   if state.declarations.get(id) is some(declaration) {

@@ -50,7 +50,7 @@ pub fn seal(
 
   charge_entries(edit state, declaration)
   rows = replies.declaration_rows(declaration)
-    + listings.deadlines(state, shipment.export_date, warning_days, position: "")
+    + listings.page(state, :deadlines(shipment.export_date), cursor: none, warning_days)
   state.declarations.insert(id, declaration)
   state.shipments.put(id, Shipment { ..shipment, stage: :sealed })
   state.remove_batches(id)  // The declaration has them now.

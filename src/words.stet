@@ -2,7 +2,6 @@
 import time { Date }
 import unicode
 import ./clearances { Kind }
-import ./cursors { Listing }
 import ./rejection { Rejection }
 import ./shipments { Cause }
 import ./values { Amount, DocumentId, EntryId, Note, Part, Product, Quantity, ShipmentId, Units }
@@ -75,10 +74,6 @@ pub fn Words.code(edit self) -> Text {
   @next().lower_ascii()
 }
 
-pub fn Words.position_in(edit self, listing: Listing) -> Text {
-  listing.position_in(@next()) else fail expected_cursor()
-}
-
 // A note is the rest of the line. One with nothing to read is refused here and not by its type,
 // since a stored record that has one must still load.
 pub fn Words.note(edit self, subject: Str) -> Note {
@@ -104,10 +99,6 @@ fn parse_quantity(word: Str) -> Quantity? {
 }
 
 pub fn expected(what: Str) -> Rejection { Rejection(:syntax, "expected {what}") }
-
-pub fn expected_cursor() -> Rejection {
-  expected("the end of the line, or the cursor from this list's MORE row")
-}
 
 fn expected_name(what: Str) -> Rejection {
   expected("the name of {what}: up to {values.max_name_size} letters, digits and - _ . /")
