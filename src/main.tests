@@ -27,10 +27,61 @@ fn reconnect(clerk: Str) {
   sign_in(clerk)
 }
 
+// Cuts the power, starts the server again and signs Ana back in.
+fn restart(settings: [Text] = []) {
+  power_loss()
+  start(settings)
+  reconnect("ana")
+}
+
 // Sends a request on the named connection, which stays open. Returns the reply, which is empty if
 // there wasn't one.
 fn send(connection: Str, request: Str) -> Text {
   write_bytes(connection, "{request}\n", 10s).bytes().utf8_lossy().trim_end()
+}
+
+// Ana sends each line, and none is refused.
+fn send_all(lines: [Text]) {
+  for line in lines { expect not send("ana", line).starts_with("ERR") }
+}
+
+// Starts the server, with the entries, the recipe and the draft of `lamp_factory`.
+fn with_factory(scenario: fn()) {
+  with_server(() => {
+    send_all(desk.lamp_factory)
+    scenario()
+  })
+}
+
+// Ana matches a shipment and seals it. Returns the seal's reply.
+fn match_and_seal(id: Str) -> Text {
+  reply = send("ana", seal_request(id, send("ana", "MATCH {id}")))
+  expect last_line(reply) == "OK sealed"
+  reply
+}
+
+// Sends the request, and sends it again if it didn't go through. `records` has to give `before`
+// until then, and `after` from then on. The test runs many times, each with a different fault
+// inside `simulate`: a crash, a power loss, a full disk or a failed sync, at each write and sync.
+fn expect_whole_or_nothing(
+  request: Str,
+  confirmation: Str,
+  records: fn() -> Text,
+  before: Str,
+  after: Str,
+) {
+  reply = simulate(() => send("ana", request))
+
+  scenarios.wait(10s)  // If its connection was cut, it may still be on its way to the disk.
+  reconnect("ana")
+  if records() == before {
+    expect last_line(reply) != confirmation
+    expect last_line(send("ana", request)) == confirmation
+  } else {
+    expect not reply.starts_with("ERR down")
+  }
+
+  expect records() == after
 }
 
 const import_bolts = "IMPORT E1 BOLT 100 2026-01-10 2027-07-10"
@@ -56,9 +107,7 @@ test "a signed-in clerk may be silent for longer than a stranger" {
 test "a confirmed import survives a power failure" {
   with_server(() => {
     expect send("ana", import_bolts) == "OK imported"
-    power_loss()
-    start([])
-    reconnect("ana")
+    restart()
     expect send("ana", "ENTRY E1").ends_with("remaining=100\nOK end")
   })
 }
@@ -92,8 +141,7 @@ test "a signed-in clerk's typing mistakes leave the connection open, and QUIT cl
 }
 
 test "bytes that aren't text are refused, and leave the connection open" {
-  with_server(() => {
-    for line in desk.lamp_factory { expect not send("ana", line).starts_with("ERR") }
+  with_factory(() => {
     reply = write_bytes("ana", concat(["ENTRY ", [0xff], "\n"]), 1s)
     expect reply.bytes() == "ERR unknown a request has to be UTF-8\n"
     expect last_line(send("ana", "ENTRY E3")) == "OK end"
@@ -158,9 +206,8 @@ fn send_long(requests: Str, ending: Str = "OK end\n") -> Text {
 
 test "a cursor outlasts a restart and the row that it follows, and only its own list takes it" {
   set_time_limit(120s)
-  with_server(() => {
+  with_factory(() => {
     ids = List.filled_by(1_500, i => "N{(i + 1).zero_pad(4)}")
-    for line in desk.lamp_factory { expect not send("ana", line).starts_with("ERR") }
     for group in ids.chunks(500) {
       imports = group.map(id => "IMPORT {id} NUT 1 2026-01-10 2027-01-10")
       _ = send_long(imports.join("\n"), ending: "OK imported\n".repeat(500))
@@ -172,9 +219,7 @@ test "a cursor outlasts a restart and the row that it follows, and only its own 
     more_deadlines = next_request(send_long("DEADLINES 2027-01-10"))
     expect send("ana", "VOID N0997") == "OK voided"
 
-    power_loss()
-    start(["--listen", "127.0.0.1:8090", "--warning-days", "5"])
-    reconnect("ana")
+    restart(["--listen", "127.0.0.1:8090", "--warning-days", "5"])
     second = send_long(next_request(first))
     expect column(second, "ENTRY") == ids[997..] and second.lines()[503..] == ["OK end"]
     expect column(send_long(more_nuts), "ENTRY") == ids[1_000..]
@@ -277,15 +322,11 @@ test "a shortage and its explanation survive a power failure, and so does the de
   with_stocked_server(() => {
     _ = send("ana", "OPEN S1 2026-06-01\nBATCH S1 LAMP 2026-03-01 26\nMATCH S1")
     expect send("luis", "EXPLAIN S1 LAMP 2026-03-01 BOLT 4 domestic Peña") == "OK resolving"
-    power_loss()
-    start([])
-    reconnect("ana")
-    declaration = send("ana", seal_request("S1", send("ana", "MATCH S1")))
+    restart()
+    declaration = match_and_seal("S1")
     expect declaration.contains("BOLT 4 cause=domestic by=luis note=Peña")
 
-    power_loss()
-    start([])
-    reconnect("ana")
+    restart()
     expect send("ana", "SHOW S1") == declaration
   })
 }
@@ -304,26 +345,35 @@ test "a seal that's still being saved when its clerk reconnects isn't charged ag
   })
 }
 
-// This runs many times, each with a different fault inside `simulate`: a crash, a power loss, a
-// full disk or a failed sync, at each write and sync in turn.
+// What the server says of E1 and S1, apart from the row with the time of the seal.
+fn seal_records() -> Text {
+  reply = send("ana", "ENTRY E1") + "\n" + send("ana", "SHOW S1")
+  reply.lines().filter(row => not row.starts_with("DECLARATION S1 ")).join("\n")
+}
+
+const before_sealing = """
+  ENTRY E1 BOLT date=2026-01-10 deadline=2027-07-10 arrived=100 exported=0 scrapped=0 remaining=100
+  OK end
+  SHIPMENT S1 export=2026-06-01
+  BATCH LAMP 2026-03-01 units=15
+  OK ready
+  """
+
+const after_sealing = """
+  ENTRY E1 BOLT date=2026-01-10 deadline=2027-07-10 arrived=100 exported=60 scrapped=0 remaining=40
+  OK end
+  SHIPMENT S1 export=2026-06-01
+  BATCH LAMP 2026-03-01 units=15 recipe=2026-01-01
+  NEED BOLT used=60 scrap=0
+  DRAW E1 date=2026-01-10 exported=60 scrapped=0
+  TOTAL E1 BOLT exported=60 scrapped=0
+  OK sealed
+  """
+
 test "whatever fails, a seal happens whole or not at all, and a confirmed one is kept" {
   with_stocked_server(() => {
     seal = prepare_shipment("ana", "S1")
-    reply = simulate(() => send("ana", seal))
-
-    scenarios.wait(10s)  // A seal whose connection was cut may still be on its way to the disk.
-    reconnect("ana")
-    shown = send("ana", "SHOW S1")
-    if last_line(shown) == "OK sealed" {
-      expect not reply.starts_with("ERR down")
-      expect shown.contains("TOTAL E1 BOLT exported=60 scrapped=0")
-    } else {
-      expect last_line(shown) == "OK ready" and last_line(reply) != "OK sealed"
-      expect send("ana", "ENTRY E1").contains("remaining=100")
-      expect last_line(send("ana", seal)) == "OK sealed"
-    }
-
-    expect is_charged_once()
+    expect_whole_or_nothing(seal, "OK sealed", seal_records, before_sealing, after_sealing)
   })
 }
 
@@ -392,7 +442,7 @@ test "when two clerks reverse the same clearance, it's given back once, by the o
 }
 
 // What the server says of the two entries and the clearance in the tests below.
-fn records() -> Text {
+fn clearance_records() -> Text {
   ["LEDGER E1", "LEDGER E2", "CLEARANCE D1"].map(request => send("ana", request)).join("\n")
 }
 
@@ -434,26 +484,16 @@ const after_reversing = """
   OK reversed
   """
 
-// Sends the request under each fault in turn, and sends it again if it didn't go through.
-fn expect_whole_or_nothing(request: Str, confirmation: Str, before: Str, after: Str) {
-  reply = simulate(() => send("ana", request))
-
-  scenarios.wait(10s)  // If its connection was cut, it may still be on its way to the disk.
-  reconnect("ana")
-  if records() == before {
-    expect last_line(reply) != confirmation
-    expect last_line(send("ana", request)) == confirmation
-  } else {
-    expect not reply.starts_with("ERR down")
-  }
-
-  expect records() == after
-}
-
 test "whatever fails, a clearance happens whole or not at all, and a confirmed one is kept" {
   with_stocked_server(() => {
     expect send("ana", import_wire) == "OK imported"
-    expect_whole_or_nothing(clear_both, "OK cleared", before_clearing, after_clearing)
+    expect_whole_or_nothing(
+      clear_both,
+      "OK cleared",
+      clearance_records,
+      before_clearing,
+      after_clearing,
+    )
   })
 }
 
@@ -463,6 +503,7 @@ test "whatever fails, a reversal happens whole or not at all, and a confirmed on
     expect_whole_or_nothing(
       "REVERSE D1 wrong entry",
       "OK reversed",
+      clearance_records,
       after_clearing,
       after_reversing,
     )
@@ -470,22 +511,19 @@ test "whatever fails, a reversal happens whole or not at all, and a confirmed on
 }
 
 test "a ledger is the same after a power failure" {
-  with_server(() => {
-    clearances: List<Text> = [
+  with_factory(() => {
+    send_all([
       "CLEAR D3 duty_paid 2026-06-25 E2 7",
       "CLEAR D2 destroyed 2026-06-01 E2 2",
       "CLEAR D1 returned 2026-06-01 E2 5",
       "CLEAR D4 transferred 2026-04-01 E2 20",
       "REVERSE D2 typed twice",
-    ]
-    for line in desk.lamp_factory + clearances { expect not send("ana", line).starts_with("ERR") }
-    expect last_line(send("ana", seal_request("S1", send("ana", "MATCH S1")))) == "OK sealed"
+    ])
+    _ = match_and_seal("S1")
     ledger = send("ana", "LEDGER E2")
     expect ledger.lines().size == 7
 
-    power_loss()
-    start([])
-    reconnect("ana")
+    restart()
     expect send("ana", "LEDGER E2") == ledger
   })
 }
@@ -554,20 +592,17 @@ test "whatever fails, an amendment happens whole or not at all, and a confirmed 
   with_stocked_server(() => {
     expect last_line(send("ana", "{import_wire}\n{clear_both}")) == "OK cleared"
     amend = "AMEND E2 90 2026-01-12 2026-05-29"
-    expect_whole_or_nothing(amend, "OK amended", after_clearing, after_amending)
+    expect_whole_or_nothing(amend, "OK amended", clearance_records, after_clearing, after_amending)
   })
 }
 
 test "an accepted amendment survives a power failure, and a refused one leaves no trace" {
-  with_server(() => {
-    for line in desk.lamp_factory { expect not send("ana", line).starts_with("ERR") }
-    expect last_line(send("ana", seal_request("S1", send("ana", "MATCH S1")))) == "OK sealed"
+  with_factory(() => {
+    _ = match_and_seal("S1")
     expect last_line(send("ana", "AMEND E1 1000 2026-01-12 2026-06-10")) == "OK amended"
     expect send("ana", "AMEND E1 500 2026-03-02 2026-06-11").starts_with("ERR dates")
 
-    power_loss()
-    start([])
-    reconnect("ana")
+    restart()
     expect send("ana", "LEDGER E1\nENTRY E3") == """
       ENTRY E1 BOLT date=2026-01-12 deadline=2026-06-10 arrived=1000 exported=40 scrapped=0 remaining=960
       DECLARED S1 date=2026-06-01 exported=40 scrapped=0
@@ -579,20 +614,17 @@ test "an accepted amendment survives a power failure, and a refused one leaves n
 }
 
 test "an entry can be moved past a reversed clearance, whose record stays" {
-  with_server(() => {
-    mistakes: List<Text> = [
+  with_factory(() => {
+    send_all([
       "IMPORT E4 BOLT 100 2026-01-05 2027-06-10",
       "CLEAR D1 returned 2026-01-15 E4 10",
       "REVERSE D1 wrong entry",
-    ]
-    for line in desk.lamp_factory + mistakes { expect not send("ana", line).starts_with("ERR") }
+    ])
     row = "ENTRY E4 BOLT date=2026-10-01 deadline=2027-06-10"
       + " arrived=100 exported=0 scrapped=0 remaining=100"
     expect send("ana", "AMEND E4 100 2026-10-01 2027-06-10") == "{row}\nOK amended"
 
-    power_loss()
-    start([])
-    reconnect("ana")
+    restart()
     expect send("ana", "LEDGER E4").lines()
       == [row, "CLEARED D1 kind=returned date=2026-01-15 quantity=10 late=0 reversed", "OK end"]
     expect send("ana", "MATCH S1").contains("\nDRAW E1 date=2026-01-10 exported=40 scrapped=0\n")
