@@ -1,11 +1,5 @@
 import ./clearances { Kind }
-import ./desk { column, factory, last_line, match_and_seal, review, send, send_all }
-
-fn sealed_factory() -> State {
-  var state = factory()
-  _ = match_and_seal(edit state, "S1")
-  state
-}
+import ./desk { column, factory, last_line, match_and_seal, review, sealed_factory, send, send_all }
 
 test "an entry that's been drawn on can be amended, twice over, and nothing else changes" {
   var state = sealed_factory()

@@ -1,15 +1,8 @@
 import ./clearances { Kind }
-import ./desk { factory, column, match_and_seal, review, send, send_all }
-
-// What an entry's row says of where its parts are.
-fn figures(edit state: State, id: Str) -> Text {
-  row = send(edit state, "ENTRY {id}").trim_suffix("\nOK end")
-  "exported={row.cut_text(" exported=").1 else panic("there's no such entry")}"
-}
+import ./desk { column, factory, figures, match_and_seal, review, sealed_factory, send, send_all }
 
 test "leftovers that go back count as exported, and leave the deadline list" {
-  var state = factory()
-  _ = match_and_seal(edit state, "S1")
+  var state = sealed_factory()
   request = "CLEAR D1 returned 2026-06-20 E2 87 E1 60"
   reply = send(edit state, request)
   expect reply == """
@@ -18,7 +11,7 @@ test "leftovers that go back count as exported, and leave the deadline list" {
     LINE E1 BOLT quantity=60 late=10
     OK cleared
     """
-  expect figures(edit state, "E2") == "exported=99.5 scrapped=0.5 remaining=0"
+  expect figures(send(edit state, "ENTRY E2")) == "exported=99.5 scrapped=0.5 remaining=0"
   expect send(edit state, "DEADLINES 2026-07-01") == "OK end"
   expect send(edit state, request) == "ERR exists clearance D1 already exists"
   expect send(edit state, "clearance d1", clerk: "luis") == reply
@@ -27,7 +20,7 @@ test "leftovers that go back count as exported, and leave the deadline list" {
 test "the clerk chooses the entry, which may be dated on the document's day" {
   var state = factory()
   send_all(edit state, ["CLEAR D1 destroyed 2026-02-01 E3 50"])
-  expect figures(edit state, "E3") == "exported=0 scrapped=50 remaining=0"
+  expect figures(send(edit state, "ENTRY E3")) == "exported=0 scrapped=50 remaining=0"
 }
 
 test "the first bad line refuses the whole clearance" {
@@ -40,7 +33,7 @@ test "the first bad line refuses the whole clearance" {
     ("2026-01-31 E1 1 E9 1 E3 1", "missing there is no entry E9"),
   )
   expect send(edit state, "CLEAR D1 destroyed {lines}") == "ERR {refusal}"
-  expect figures(edit state, "E1") == "exported=0 scrapped=0 remaining=100"
+  expect figures(send(edit state, "ENTRY E1")) == "exported=0 scrapped=0 remaining=100"
   expect send(edit state, "CLEARANCE D1") == "ERR missing there is no clearance D1"
 }
 
@@ -86,8 +79,7 @@ test "an entry that a clearance names can't be voided, and its neighbors can" {
 }
 
 test "a refused void names the earliest clearance, even a reversed one, before any declaration" {
-  var state = factory()
-  _ = match_and_seal(edit state, "S1")
+  var state = sealed_factory()
   expect send(edit state, "VOID E1") == "ERR drawn a declaration draws on E1"
 
   send_all(edit state, [
@@ -115,7 +107,8 @@ test "paid parts still remain, but neither a shipment nor a clearance can take t
     NEARING E2 WIRE deadline=2026-06-20 days=19 remaining=87
     OK sealed
     """)
-  expect figures(edit state, "E1") == "exported=30 scrapped=0 remaining=70 paid=70 open=0"
+  expect figures(send(edit state, "ENTRY E1"))
+    == "exported=30 scrapped=0 remaining=70 paid=70 open=0"
   expect column(send(edit state, "STOCK BOLT"), "ENTRY") == ["E3"]
   expect send(edit state, "CLEAR D2 {each("destroyed", "duty_paid")} 2026-06-02 E1 0.000001")
     == "ERR excess entry E1 has only 0 open"
@@ -140,7 +133,7 @@ test "a reversal reopens the entry, and leaves the record and later declarations
   expect send(edit state, "REVERSE D1", clerk: "luis").starts_with("ERR syntax ")
   expect send(edit state, "REVERSE D1 wrong entry", clerk: "luis") == "OK reversed"
   expect send(edit state, "REVERSE D1 wrong entry") == "ERR stage D1 is already reversed"
-  expect figures(edit state, "E1") == "exported=0 scrapped=0 remaining=100"
+  expect figures(send(edit state, "ENTRY E1")) == "exported=0 scrapped=0 remaining=100"
   expect column(send(edit state, "STOCK BOLT"), "ENTRY") == ["E1", "E3"]
   expect column(send(edit state, "DEADLINES 2026-06-01"), "NEARING") == ["E1", "E2"]
   expect send(edit state, "SHOW S1") == declaration
@@ -155,8 +148,7 @@ test "a reversal reopens the entry, and leaves the record and later declarations
 }
 
 test "a reversal gives back what its own clearance took from every entry, and no more" {
-  var state = factory()
-  _ = match_and_seal(edit state, "S1")
+  var state = sealed_factory()
   send_all(edit state, ["CLEAR D1 {each(Kind.all).name} 2026-07-01 E1 1.5 E2 2"])
   before = send(edit state, "ENTRIES")
   send_all(edit state, ["CLEAR D2 {each(Kind.all).name} 2026-07-01 E3 7 E2 85 E1 0.000001"])

@@ -52,6 +52,13 @@ pub const lamp_factory: List<Text> = [
 
 pub fn factory() -> State { state_after(lamp_factory.map(line => line[..])) }
 
+// The factory, once S1 is sealed.
+pub fn sealed_factory() -> State {
+  var state = factory()
+  _ = match_and_seal(edit state, "S1")
+  state
+}
+
 // Returns the second word of each row that begins with `kind`.
 pub fn column(reply: Str, kind: Str) -> List<Text> {
   var words = List<Text>()
@@ -64,9 +71,19 @@ pub fn column(reply: Str, kind: Str) -> List<Text> {
 
 pub fn last_line(reply: Str) -> Text { reply.cut_last('\n').1 else reply }
 
-// Returns the request in a reply's MORE row.
+// Returns a row from the named field to its end. The row may be the only one in a reply.
+pub fn figures(row: Str, from: Str = "exported") -> Text? {
+  "{from}={try row.trim_suffix("\nOK end").cut_text(" {from}=").1}"
+}
+
+// Returns the value of one of a row's fields.
+pub fn field(row: Str, name: Str) -> Text? {
+  (try figures(row, from: name)).trim_prefix("{name}=").cut(' ').0
+}
+
+// Returns the request in a reply's MORE row, which has to be its last.
 pub fn next_request(reply: Str) -> Text {
-  (reply.cut_text("\nMORE ").1 else panic("there's no MORE row")).cut('\n').0
+  last_line(reply.cut_last('\n').0).strip_prefix("MORE ") else panic("there's no MORE row")
 }
 
 // Matches a shipment that should be ready, and returns the request that would seal it.

@@ -1,5 +1,7 @@
 import time { Date }
-import ./desk { column, factory, match_and_seal, send, send_all }
+import ./desk {
+  column, factory, field, match_and_seal, next_request, sealed_factory, send, send_all,
+}
 
 test "a ledger goes by date, then declarations first, then by name" {
   var state = factory()
@@ -42,8 +44,7 @@ test "a declaration has one row for all of its draws, and only in the ledgers th
 }
 
 test "an export is marked late by its entry's present deadline, and its declaration stands" {
-  var state = factory()
-  _ = match_and_seal(edit state, "S1")
+  var state = sealed_factory()
   others = ["LEDGER E2", "SHOW S1"]
   before = others.map(request => send(edit state, request))
   for (deadline, mark) in [("05-01", " late=31"), ("05-31", " late=1"), ("06-01", "")] {
@@ -64,9 +65,8 @@ test "a long ledger comes in pages, each of which begins with the entry" {
   entry_row = send(edit state, "ENTRY E1").lines()[0]
   first = send(edit state, "LEDGER E1")
   expect first.lines()[0] == entry_row and column(first, "CLEARED") == documents[..1_000]
-
-  next_request = first.lines()[1_001].strip_prefix("MORE ") else panic("there's no MORE row")
-  expect send(edit state, next_request).lines()
+  expect first.lines().size == 1_003
+  expect send(edit state, next_request(first)).lines()
     == [entry_row, "CLEARED D1000 kind=returned date=2026-03-01 quantity=0.01 late=0", "OK end"]
 }
 
@@ -112,8 +112,6 @@ test "every row of any kind that's dated after the deadline says by how much, an
     expect (field(row, "late") else "0") == "{max(days, 0)}"
   }
 }
-
-fn field(row: Str, name: Str) -> Text? { (try row.cut_text(" {name}=").1).cut(' ').0 }
 
 fn date_of(text: Str) -> Date { Date.parse(text) else panic("that's a date") }
 

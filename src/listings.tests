@@ -45,8 +45,8 @@ test "a long list comes in pages, which leave nothing out" {
     ("DEADLINES 2026-06-01", "NEARING"),
   ] {
     first = send(edit state, request)
-    next_request = first.lines()[page_size].strip_prefix("MORE ") else panic("there's no MORE row")
-    second = send(edit state, next_request)
+    expect first.lines().size == page_size + 2
+    second = send(edit state, next_request(first))
     expect column(first, kind) + column(second, kind) == ids
     expect not second.contains("MORE")
   }
@@ -83,9 +83,8 @@ test "clearances come in pages" {
   }
 
   first = send(edit state, "CLEARANCES")
-  next_request = first.lines()[1_000].strip_prefix("MORE ") else panic("there's no MORE row")
-  expect column(first, "CLEARANCE") == documents[..1_000]
-  expect send(edit state, next_request)
+  expect column(first, "CLEARANCE") == documents[..1_000] and first.lines().size == 1_002
+  expect send(edit state, next_request(first))
     == "CLEARANCE D1000 kind=returned date=2026-03-01 by=ana\nOK end"
 }
 

@@ -1,7 +1,7 @@
 // These tests run the real main on a simulated network, disk and clock.
 import tasks
 import server/scenarios { checkpoint, power_loss, send_sigterm, set_disk_fault, start, write_bytes }
-import ./desk { column, last_line, next_request, seal_request }
+import ./desk { column, figures, last_line, next_request, seal_request }
 
 with scenarios
 
@@ -379,10 +379,6 @@ test "whatever fails, a seal happens whole or not at all, and a confirmed one is
 
 // ## Clearing
 
-fn bolts_left() -> Text {
-  send("ana", "ENTRY E1").cut_text("arrived=100 ").1?.trim_suffix("\nOK end") else "there's no E1"
-}
-
 test "when two clerks clear the same parts, or use the same name, only one succeeds" {
   with_stocked_server(() => {
     (second, code) =
@@ -402,12 +398,14 @@ test "when a seal races a clearance of the same parts, only one gets them" {
       tasks.all(() => send("ana", seal), () => send("luis", "CLEAR D1 duty_paid 2026-06-01 E1 41"))
     })
 
+    entry = send("ana", "ENTRY E1")
     if last_line(sealed) == "OK sealed" {
       expect cleared.starts_with("ERR excess")
-      expect bolts_left() == "exported=60 scrapped=0 remaining=40"
+      expect figures(entry, from: "arrived") == "arrived=100 exported=60 scrapped=0 remaining=40"
     } else {
       expect sealed.starts_with("ERR shortage") and last_line(cleared) == "OK cleared"
-      expect bolts_left() == "exported=0 scrapped=0 remaining=100 paid=41 open=59"
+      expect figures(entry, from: "arrived")
+        == "arrived=100 exported=0 scrapped=0 remaining=100 paid=41 open=59"
     }
   })
 }

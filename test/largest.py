@@ -3,14 +3,12 @@
 
 The test runner sets PROGRAM and PORT. With --slow, it also runs the cases that take minutes.
 """
-import os
-import socket
-import subprocess
 import sys
 import time
 from concurrent.futures import ThreadPoolExecutor
 
-TOKEN = "ana-0123456789abcdef"
+from server import TOKEN, connect, running_server
+
 MAX_BATCHES, MAX_PARTS, MAX_SIZE = 500, 500, 100_000
 MAX_ENTRIES, PAGE_SIZE = 500, 1_000
 
@@ -22,7 +20,7 @@ def name(prefix, number):
 
 class Clerk:
     def __init__(self):
-        self.socket = socket.create_connection(("127.0.0.1", int(os.environ["PORT"])), timeout=120)
+        self.socket = connect(timeout=120)
         self.replies = self.socket.makefile(encoding="utf-8")
         self.ask(f"LOGIN {TOKEN}")
 
@@ -154,14 +152,8 @@ def amend_past_reversals(clerk):
 
 
 def run_server(work):
-    command = [os.environ["PROGRAM"], "--listen", f"127.0.0.1:{os.environ['PORT']}"]
-    environment = {**os.environ, "TOKENS": f"ana:{TOKEN}"}
-    with subprocess.Popen(command, env=environment, stdout=subprocess.PIPE) as server:
-        try:
-            assert server.stdout.readline().startswith(b"listening")
-            return work(Clerk())
-        finally:
-            server.kill()
+    with running_server():
+        return work(Clerk())
 
 
 cases = {"NEEDS": most_needs}

@@ -3,17 +3,16 @@
 
 The test runner sets PROGRAM and PORT.
 """
-import os
 import socket
-import subprocess
 
-TOKEN = "ana-0123456789abcdef"
+from server import TOKEN, connect, running_server
+
 UNFINISHED = "ERR syntax the last line had no newline, and wasn't run"
 
 
 def pipe(requests):
     """Signs in, sends the bytes, and returns the rows that come before the server closes."""
-    with socket.create_connection(("127.0.0.1", int(os.environ["PORT"])), timeout=30) as client:
+    with connect(timeout=30) as client:
         client.sendall(f"LOGIN {TOKEN}\n".encode() + requests)
         client.shutdown(socket.SHUT_WR)
         hello, *rows = client.makefile(encoding="utf-8").read().splitlines()
@@ -62,13 +61,7 @@ def longest_input():
     expect(b"STOCK X\n" * 5_000 + b"STOCK X".ljust(64 << 10), ["OK end"] * 5_000 + [UNFINISHED])
 
 
-command = [os.environ["PROGRAM"], "--listen", f"127.0.0.1:{os.environ['PORT']}"]
-environment = {**os.environ, "TOKENS": f"ana:{TOKEN}"}
-with subprocess.Popen(command, env=environment, stdout=subprocess.PIPE) as server:
-    try:
-        assert server.stdout.readline().startswith(b"listening")
-        no_final_newline()
-        cut_at_every_byte()
-        longest_input()
-    finally:
-        server.kill()
+with running_server():
+    no_final_newline()
+    cut_at_every_byte()
+    longest_input()
