@@ -1,10 +1,9 @@
-// The requests that write. Each one edits a copy of the State, which is discarded if the request is
-// refused, so a command doesn't have to undo its earlier edits.
-import ./amending
+// Hands each request that writes to the module for its part of the job: recording, drafting,
+// matching, sealing or clearing. A command edits a copy of the State, which is discarded if the
+// request is refused, so it doesn't have to undo its earlier edits.
 import ./clearances { Clearance, Reversal }
 import ./clearing
-import ./drafts
-import ./entries { NewEntry }
+import ./drafting
 import ./guarantees {
   amends, amends_nothing, charges_nothing, clears, names_agree, reverses, seals, stages_agree,
   was_reviewed,
@@ -12,12 +11,11 @@ import ./guarantees {
 import ./listings { WarningDays }
 import ./matching
 import ./protocol { Command }
-import ./rejection { Rejection }
+import ./recording
 import ./replies { Reply }
 import ./sealing
 import ./shipments { Explanation }
 import ./state { State }
-import ./values { EntryId }
 
 pub fn run(
   edit state: State,
@@ -61,20 +59,17 @@ pub fn run(
   claim if succeeds and stages_agree(old state) { stages_agree(state) }
 
   match command {
-    :add_entry(entry) => add_entry(edit state, entry)
-    :amend_entry(id, amendment) => amending.amend(edit state, id, amendment)
-    :void_entry(id) => void_entry(edit state, id)
-    :set_recipe(product, since, recipe) => {
-      is_correction = state.recipes.has((product, since))
-      state.recipes.put((product, since), recipe)
-      Reply(if is_correction { "replaced" } else { "added" })
-    }
-    :open(id, export_date) => drafts.open(edit state, id, export_date)
-    :set_export_date(id, export_date) => drafts.set_export_date(edit state, id, export_date)
-    :set_units(id, batch, units) => drafts.set_units(edit state, id, batch, units)
-    :set_scrap(id, batch, part, quantity) => drafts.set_scrap(edit state, id, batch, part, quantity)
-    :drop_batch(id, batch) => drafts.drop_batch(edit state, id, batch)
-    :cancel(id) => drafts.cancel(edit state, id)
+    :add_entry(entry) => recording.add_entry(edit state, entry)
+    :amend_entry(id, amendment) => recording.amend_entry(edit state, id, amendment)
+    :void_entry(id) => recording.void_entry(edit state, id)
+    :set_recipe(product, since, recipe) => recording.set_recipe(edit state, product, since, recipe)
+    :open(id, export_date) => drafting.open(edit state, id, export_date)
+    :set_export_date(id, export_date) => drafting.set_export_date(edit state, id, export_date)
+    :set_units(id, batch, units) => drafting.set_units(edit state, id, batch, units)
+    :set_scrap(id, batch, part, quantity) =>
+      drafting.set_scrap(edit state, id, batch, part, quantity)
+    :drop_batch(id, batch) => drafting.drop_batch(edit state, id, batch)
+    :cancel(id) => drafting.cancel(edit state, id)
     :match_shipment(id) => matching.match_shipment(edit state, id)
     :explain(id, batch, part, quantity, cause, note) =>
       matching.explain(edit state, id, batch, part, Explanation { quantity, cause, note, clerk })
@@ -85,21 +80,4 @@ pub fn run(
     :reverse_clearance(document, note) =>
       clearing.reverse_clearance(edit state, document, Reversal { clerk, note })
   }
-}
-
-fn add_entry(edit state: State, entry: NewEntry) -> Reply {
-  if state.entries.has(entry.id) { fail Rejection(:exists, "entry {entry.id} already exists") }
-  state.entries.insert(entry.id, entry)
-  Reply("imported")
-}
-
-fn void_entry(edit state: State, id: EntryId) -> Reply {
-  entry = state.entry(id)
-  if state.clearance_naming(id) is some(document) {
-    fail Rejection(:drawn, "clearance {document} names {id}")
-  }
-
-  if entry.open() != entry.arrived { fail Rejection(:drawn, "a declaration draws on {id}") }
-  state.entries.remove(id)
-  Reply("voided")
 }

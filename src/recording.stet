@@ -1,14 +1,33 @@
-// The command that corrects a mistyped entry.
+// The commands that record and correct entries and recipes, which shipments are matched against.
 import time { Date }
-import ./entries { Amendment }
+import ./entries { Amendment, NewEntry }
 import ./guarantees { amends, covers, is_unused_before }
+import ./recipes { Recipe }
 import ./rejection { Rejection }
 import ./replies { Reply }
 import ./state { State }
-import ./values { EntryId }
+import ./values { EntryId, Product }
+
+pub fn add_entry(edit state: State, entry: NewEntry) -> Reply {
+  if state.entries.has(entry.id) { fail Rejection(:exists, "entry {entry.id} already exists") }
+  state.entries.insert(entry.id, entry)
+  Reply("imported")
+}
+
+pub fn void_entry(edit state: State, id: EntryId) -> Reply {
+  entry = state.entry(id)
+  if state.clearance_naming(id) is some(document) {
+    fail Rejection(:drawn, "clearance {document} names {id}")
+  }
+
+  // No clearance names the entry, so only a declaration can have taken anything from it.
+  if entry.taken() > 0 { fail Rejection(:drawn, "a declaration draws on {id}") }
+  state.entries.remove(id)
+  Reply("voided")
+}
 
 // Declarations and clearances stay as they are, so the new values have to fit them.
-pub fn amend(edit state: State, id: EntryId, amendment: Amendment) -> Reply {
+pub fn amend_entry(edit state: State, id: EntryId, amendment: Amendment) -> Reply {
   spec before = old state
 
   claim if succeeds {
@@ -70,4 +89,10 @@ fn check_declarations(state: State, id: EntryId, date: Date) {
       fail Rejection(:dates, "{found.key()} draws on {id} for a batch built on {built}")
     }
   }
+}
+
+pub fn set_recipe(edit state: State, product: Product, since: Date, recipe: Recipe) -> Reply {
+  is_correction = state.recipes.has((product, since))
+  state.recipes.put((product, since), recipe)
+  Reply(if is_correction { "replaced" } else { "added" })
 }
