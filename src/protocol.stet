@@ -88,7 +88,7 @@ pub fn parse(line: [u8]) -> Request {
     "SHOW" => :query(:show(words.shipment()))
     "SHIPMENTS" => :query(parse_page(:shipments, edit words))
     "CLEAR" =>
-      :command(:clear(words.document(), words.kind(), words.date(), parse_quantities(edit words)))
+      :command(:clear(words.document(), words.kind(), words.date(), parse_cleared(edit words)))
     "REVERSE" => :command(:reverse_clearance(words.document(), words.note("why it's reversed")))
     "CLEARANCE" => :query(:clearance(words.document()))
     "CLEARANCES" => :query(parse_page(:clearances, edit words))
@@ -116,35 +116,39 @@ fn parse_amendment(edit words: Words) -> Amendment {
   Amendment(words.positive_quantity(), words.date(), words.date())
 }
 
+// Whatever follows the last part that fits is over the limit, even if it's malformed.
 fn parse_recipe(edit words: Words) -> Recipe {
-  var parts = Map<Part, Quantity>()
-  while parts.is_empty() or not words.is_empty() {
-    if parts.size == recipes.max_parts {
-      fail Rejection(:limit, "a recipe can have {recipes.max_parts} parts")
-    }
-
-    part = words.part()
-    if parts.has(part) { fail Rejection(:syntax, "{part} is listed twice") }
-    parts[part] = words.positive_quantity()
+  parts = parse_pairs(edit words, it => it.part(), stop_after: recipes.max_parts)
+  if not words.is_empty() {
+    fail Rejection(:limit, "a recipe can have {recipes.max_parts} parts")
   }
 
   Recipe { parts }
 }
 
-// The limit is tested last, since a malformed clearance is a syntax error however long it is.
-fn parse_quantities(edit words: Words) -> Map<EntryId, Quantity> {
-  var quantities = Map<EntryId, Quantity>()
-  while quantities.is_empty() or not words.is_empty() {
-    entry = words.entry()
-    if quantities.has(entry) { fail Rejection(:syntax, "{entry} is listed twice") }
-    quantities[entry] = words.positive_quantity()
-  }
-
+// The whole line is read first, since a malformed clearance is a syntax error however long it is.
+fn parse_cleared(edit words: Words) -> Map<EntryId, Quantity> {
+  quantities = parse_pairs(edit words, it => it.entry(), stop_after: none)
   if quantities.size > clearances.max_entries {
     fail Rejection(:limit, "a clearance can have {clearances.max_entries} entries")
   }
 
   quantities
+}
+
+// Reads one or more names, each with its quantity, until the line ends or there are enough.
+fn parse_pairs<Name: Key + Copy + Shown>(
+  edit words: Words,
+  parse_name: fn(edit Words) -> Name fails Rejection,
+  stop_after: Int?,
+) -> Map<Name, Quantity> {
+  var pairs = Map<Name, Quantity>()
+  loop {
+    name = parse_name(edit words)
+    if pairs.has(name) { fail Rejection(:syntax, "{name} is listed twice") }
+    pairs[name] = words.positive_quantity()
+    if words.is_empty() or pairs.size == stop_after { return pairs }
+  }
 }
 
 fn parse_batch(edit words: Words) -> BatchId {
