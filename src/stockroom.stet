@@ -1,9 +1,10 @@
 // The stock that all of one shipment's batches share. It starts as the stored entries, which it
 // never changes.
 import time { Date }
+import ./entries { Entry }
 import ./guarantees { are_drawn_in_turn, exported_from, fit, is_drawn_oldest_first, scrapped_from }
-import ./state { Entries, open_entries }
-import ./stock { Allocation, Need, Stock, exported_by, scrapped_by }
+import ./state { Entries }
+import ./stock { Allocation, Need, Stock, are_distinct, exported_by, scrapped_by }
 import ./values { EntryId, Part }
 
 pub type Stockroom {
@@ -81,4 +82,42 @@ fn Stockroom.fetch(edit self, part: Part) {
 
   stock = Stock(open_entries(@entries, part))
   @stocks[part] = stock
+}
+
+// A part's entries that have something open, by date and then by name.
+fn open_entries(entries: Entries, part: Part) -> List<Entry> {
+  claim every entry in result {
+    entries.row(entry.id) == some(entry) and entry.part == part and entry.open() > 0
+  }
+
+  claim every id: EntryId {
+    if entries.row(id) is some(entry) and entry.part == part and entry.open() > 0 {
+      entry.id == id and result.has(entry)
+    }
+  }
+
+  claim are_distinct(result)
+
+  var open = List<Entry>()
+  rows = entries.all_by(it => it.open_by_age).under(part).to_list()
+  prove every (id, entry) in rows { entries.row(id) == some(entry) }
+  prove every (_, entry) in rows { entry.open() > 0 }
+  prove every (_, entry) in rows { entry.part == part }
+  for at, (id, entry) in rows {
+    invariant open == rows[..at].map(row => row.1)
+    invariant every i in 0..at { rows[i].1.id == rows[i].0 }
+    invariant every j in 0..at {
+      every i in 0..j { (open[i].date, open[i].id) < (open[j].date, open[j].id) }
+    }
+
+    // The claims rely on these. The first is `names_agree`, and the second is the store's job.
+    if entry.id != id { panic("an entry is stored under its own name") }
+    if open.last() is some(last) and not last.is_older_than(entry) {
+      panic("the index has each entry once, in order")
+    }
+
+    open.push(entry)
+  }
+
+  open
 }
