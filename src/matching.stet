@@ -2,6 +2,7 @@
 import ./guarantees { is_explained }
 import ./rejection { Rejection }
 import ./replies { Reply }
+import ./reviews { Review }
 import ./shipments { Batch, BatchId, Explanation, Shipment }
 import ./state { State }
 import ./values { Part, ShipmentId }
@@ -21,7 +22,7 @@ pub fn match_shipment(edit state: State, id: ShipmentId) -> Reply {
       and result.rows == replies.worksheet_rows(shown)
       and if is_explained(shown) {
         state.shipments.row(id)?.stage == some(:ready)
-          and result.summary == "ready code={replies.review_code(result.rows)}"
+          and result.summary == "ready code={Review(shown).code}"
       } else {
         state.shipments.row(id)?.stage == some(:resolving)
       }
@@ -42,7 +43,6 @@ pub fn match_shipment(edit state: State, id: ShipmentId) -> Reply {
     state.batches.put((id, matched.id), batch)
   }
 
-  rows = replies.worksheet_rows(worksheet)
   unexplained = worksheet.count_unexplained()
   state.shipments.put(id, Shipment {
     ..shipment,
@@ -51,9 +51,10 @@ pub fn match_shipment(edit state: State, id: ShipmentId) -> Reply {
 
   proof worksheets.works_out_the_same(state, old state, id, worksheet)
   if unexplained > 0 {
+    rows = replies.worksheet_rows(worksheet)
     Reply { rows, summary: "resolving unexplained={unexplained}" }
   } else {
-    code = replies.review_code(rows)
+    Review { rows, code } = Review(worksheet)
     Reply { rows, summary: "ready code={code}" }
   }
 }

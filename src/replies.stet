@@ -1,6 +1,4 @@
 // The text of replies.
-import codec
-import sha256
 import time { Date }
 import ./clearances { Clearance }
 import ./declarations { Declaration }
@@ -63,9 +61,6 @@ pub fn worksheet_rows(worksheet: Worksheet) -> List<Text> {
 
   rows
 }
-
-// The digest of a worksheet's rows. A clerk quotes it to say which figures they mean to seal.
-pub fn review_code(rows: [Text]) -> Text { codec.hex(sha256.sha256(rows.join("\n"))) }
 
 pub fn declaration_rows(declaration: Declaration) -> List<Text> {
   signature = "sealed={declaration.sealed_at} by={declaration.sealed_by}"

@@ -5,6 +5,7 @@ import ./listings { WarningDays }
 import ./matching
 import ./rejection { Rejection }
 import ./replies { Reply }
+import ./reviews { Review }
 import ./shipments { Shipment }
 import ./state { State }
 import ./values { EntryId, ShipmentId }
@@ -30,7 +31,7 @@ pub fn seal(
       and state.declarations.row(id) is some(declaration)
       and worksheets.work_out(before, id) returns current
       and declaration.worksheet == current
-      and code_of(current) == code
+      and Review(current).code == code
       and declaration.sealed_by == clerk
   }
 
@@ -38,13 +39,13 @@ pub fn seal(
   claim if before.shipments.row(id)?.stage == some(:ready)
       and worksheets.work_out(before, id) returns worksheet
       and is_explained(worksheet)
-      and code_of(worksheet) == code {
+      and Review(worksheet).code == code {
     succeeds
   }
 
   shipment = state.shipment_for(:seal, id)
   declaration = Declaration(worksheets.work_out(state, id), clerk, now)
-  if code_of(declaration.worksheet) != code {
+  if Review(declaration.worksheet).code != code {
     fail Rejection(:changed, "that code isn't for the current figures of {id}: MATCH it again")
   }
 
@@ -73,16 +74,12 @@ pub fn accepts_what_was_reviewed(
   if state.shipments.get(id)?.stage != some(:ready) { return proof_only(true) }
 
   current = worksheets.work_out(state, id) catch _ { return proof_only(false) }
-  code = replies.review_code(shown.rows)
-  if replies.worksheet_rows(current) != shown.rows or code_of(current) != code {
-    return proof_only(false)
-  }
+  Review { rows, code } = Review(current)
+  if shown.rows != rows or shown.summary != "ready code={code}" { return proof_only(false) }
 
   _ = seal(edit state, id, code, clerk, now, warning_days) catch _ { return proof_only(false) }
   proof_only(state.declarations.row(id) is some(declaration) and declaration.worksheet == current)
 }
-
-fn code_of(worksheet: Worksheet) -> Text { replies.review_code(replies.worksheet_rows(worksheet)) }
 
 fn charge_entries(edit state: State, declaration: Declaration) {
   spec allocations = allocations_of(declaration.worksheet.batches)
