@@ -1,5 +1,6 @@
 // The commands that record and reverse clearances.
 import ./clearances { Clearance, Reversal }
+import ./entries { Entry }
 import ./guarantees { can_be_cleared, clears, is_cleared, reverses }
 import ./rejection { Rejection }
 import ./replies { Reply }
@@ -49,7 +50,19 @@ pub fn clear(edit state: State, document: DocumentId, clearance: Clearance) -> R
   }
 
   state.clearances.insert(document, clearance)
-  replies.clearance_reply(document, clearance, state.entries)
+  reply_for(state, document, clearance)
+}
+
+// The reply to CLEAR, which CLEARANCE repeats.
+pub fn reply_for(state: State, document: DocumentId, clearance: Clearance) -> Reply {
+  var rows: List<Text> = [replies.clearance_row(document, clearance)]
+  for id, quantity in clearance.quantities {
+    rows.push(replies.clearance_line_row(cleared_entry(state, id), quantity, clearance.date))
+  }
+
+  reversal = clearance.reversal else return Reply { rows, summary: "cleared" }
+  rows.push(replies.reversal_row(reversal))
+  Reply { rows, summary: "reversed" }
 }
 
 pub fn reverse_clearance(edit state: State, document: DocumentId, reversal: Reversal) -> Reply {
@@ -74,11 +87,15 @@ pub fn reverse_clearance(edit state: State, document: DocumentId, reversal: Reve
       }
     }
 
-    var entry = state.entries.get(id) else panic("an entry that a clearance names can't be voided")
+    var entry = cleared_entry(state, id)
     entry.restore(clearance.kind, quantity)
     state.entries.put(id, entry)
   }
 
   state.clearances.put(document, Clearance { ..clearance, reversal })
   Reply("reversed")
+}
+
+fn cleared_entry(state: State, id: EntryId) -> Entry {
+  state.entries.get(id) else panic("an entry that a clearance names can't be voided")
 }

@@ -48,6 +48,25 @@ pub fn Declaration.build_before(self, day: Date, entry: EntryId) -> Date? {
   found?.id.built
 }
 
+// What the declaration exports from one entry, and what it scraps.
+pub fn Declaration.taken_from(self, entry: EntryId) -> (Amount, Amount) {
+  claim result.0.units == exported_from(allocations_of(@worksheet.batches), entry)
+  claim result.1.units == scrapped_from(allocations_of(@worksheet.batches), entry)
+
+  var exported: Amount = 0, scrapped: Amount = 0
+  for batch in @worksheet.batches {
+    for line in batch.lines {
+      for draw in line.allocation.draws {
+        if draw.entry != entry { continue }
+        exported += draw.exported
+        scrapped += draw.scrapped
+      }
+    }
+  }
+
+  (exported, scrapped)
+}
+
 // All that a declaration takes from one entry.
 pub data Total { part: Part, exported: Amount = 0, scrapped: Amount = 0 }
 

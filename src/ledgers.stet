@@ -39,7 +39,9 @@ fn declared(state: State, entry: Entry, after: LedgerPlace?, limit: Int) -> List
 
   later.limit(limit).map(found => {
     (_, date, shipment) = found.walk_key()
-    text = found.read(declaration => replies.declared_row(declaration, entry))
+    (exported, scrapped) = found.read(declaration => declaration.taken_from(entry.id))
+    if exported + scrapped == 0 { panic("the index gives declarations that draw on the entry") }
+    text = replies.declared_row(shipment, date, exported, scrapped, entry)
     Row { place: LedgerPlace { date, source: :declaration(shipment) }, text }
   })
 }

@@ -1,4 +1,5 @@
 // The requests that only read.
+import ./clearing
 import ./listings { WarningDays }
 import ./protocol { Query }
 import ./recipes
@@ -14,8 +15,7 @@ pub fn run(state: State, query: Query, warning_days: WarningDays) -> Reply {
       Reply { rows: replies.recipe_rows(recipe), summary: "recipe={since}" }
     }
     :show(id) => show(state, id)
-    :clearance(document) =>
-      replies.clearance_reply(document, state.clearance(document), state.entries)
+    :clearance(document) => clearing.reply_for(state, document, state.clearance(document))
     :page(listing, cursor) => reply_with(listings.page(state, listing, cursor, warning_days))
   }
 }

@@ -1,11 +1,10 @@
-// The text of replies.
+// The text of replies. Callers look up the records that it shows.
 import time { Date }
-import ./clearances { Clearance }
+import ./clearances { Clearance, Reversal }
 import ./declarations { Declaration }
 import ./entries { Entry }
 import ./recipes { Recipe }
 import ./shipments { Batch, BatchId, Explanation }
-import ./state { Entries }
 import ./values { Amount, DocumentId, EntryId, Part, ShipmentId }
 import ./worksheets { Line, Worksheet }
 
@@ -73,31 +72,29 @@ pub fn declaration_rows(declaration: Declaration) -> List<Text> {
   rows
 }
 
-pub fn clearance_reply(document: DocumentId, clearance: Clearance, entries: Entries) -> Reply {
-  var rows: List<Text> = [clearance_row(document, clearance)]
-  for id, quantity in clearance.quantities {
-    entry = entries.get(id) else panic("an entry that a clearance names can't be voided")
-    late = entry.days_late(clearance.date)
-    rows.push("LINE {id} {entry.part} quantity={amount(quantity)} late={late}")
-  }
-
-  reversal = clearance.reversal else return Reply { rows, summary: "cleared" }
-  rows.push("REVERSED by={reversal.clerk} note={reversal.note}")
-  Reply { rows, summary: "reversed" }
-}
-
 pub fn clearance_row(document: DocumentId, clearance: Clearance) -> Text {
   "CLEARANCE {document} kind={clearance.kind.name} date={clearance.date} by={clearance.clerk}"
 }
 
+pub fn clearance_line_row(entry: Entry, quantity: Amount, cleared_on: Date) -> Text {
+  "LINE {entry.id} {entry.part} quantity={amount(quantity)} late={entry.days_late(cleared_on)}"
+}
+
+pub fn reversal_row(reversal: Reversal) -> Text {
+  "REVERSED by={reversal.clerk} note={reversal.note}"
+}
+
 // An export is late only if the entry's deadline has been amended since the seal.
-pub fn declared_row(declaration: Declaration, entry: Entry) -> Text {
-  totals = declaration.totals()
-  total = totals.get(entry.id) else panic("the declaration draws on the entry")
-  late = entry.days_late(declaration.worksheet.export_date)
+pub fn declared_row(
+  id: ShipmentId,
+  export_date: Date,
+  exported: Amount,
+  scrapped: Amount,
+  entry: Entry,
+) -> Text {
+  late = entry.days_late(export_date)
   late_mark = if late > 0 { " late={late}" } else { "" }
-  "DECLARED {declaration.worksheet.shipment} date={declaration.worksheet.export_date}"
-    + " {quantities(total.exported, total.scrapped)}{late_mark}"
+  "DECLARED {id} date={export_date} {quantities(exported, scrapped)}{late_mark}"
 }
 
 pub fn cleared_row(document: DocumentId, clearance: Clearance, entry: Entry) -> Text {
