@@ -141,28 +141,39 @@ test "wherever a page ends, the next one goes on from there" {
   ]
 }
 
+const bad_cursor =
+  "ERR syntax expected the end of the line, or the cursor from this list's MORE row"
+
 test "a cursor that isn't this ledger's is refused" {
   var state = busy_ledger()
-  cursor = each(
-    "x",
-    "E1,",
-    "E2,2026-05-02,C,B",
-    "E1,2026-05-32,C,B",
-    "E1,2026-05-02,X,B",
-    "E1,2026-05-02,C,",
-    "E1,2026-05-02,S,{"B".repeat(60_000)}",
-    "E1,2026-05-02,C,B,B",
-  )
-  expect send(edit state, "LEDGER E1 {cursor}").starts_with("ERR syntax ")
+  position = "2026-05-02,C,B"
+  expect send(edit state, forged_request("E1", position)).ends_with("\nOK end")
 
-  // Nor does a right checksum make a position of it.
-  forged = forged_request("E1", cursor.trim_prefix("E1,"))
-  expect send(edit state, forged).starts_with("ERR syntax ")
+  from_e2 = forged_request("E2", position).replace("LEDGER E2 ", "LEDGER E1 ")
+  for request in ["LEDGER E1 {position}", from_e2] {
+    expect send(edit state, request) == bad_cursor
+  }
+}
+
+test "a malformed position is refused, even with the right checksum" {
+  var state = busy_ledger()
+  position = each(
+    "x",
+    "",
+    "2026-05-32,C,B",
+    "2026-05-02,X,B",
+    "2026-05-02,C,",
+    "2026-05-02,S,{"B".repeat(60_000)}",
+    "2026-05-02,C,B,B",
+  )
+  expect send(edit state, forged_request("E1", position)) == bad_cursor
+  if not position.is_empty() {
+    expect send(edit state, "LEDGER E1 {position}") == bad_cursor
+  }
 }
 
 test "a cursor's checksum is tested first, then the line's end, the entry and the position" {
   var state = factory()
-  bad_cursor = "ERR syntax expected the end of the line, or the cursor from this list's MORE row"
   (on_e1, on_e9) = (forged_request("E1", "x"), forged_request("E9", "x"))
   expect send(edit state, "LEDGER E9 x.00000000 y") == bad_cursor
   expect send(edit state, "{on_e9} y") == "ERR syntax expected the end of the line"

@@ -131,22 +131,13 @@ test "an explanation has to be for a shortage that was found, and for all of it"
   }
 }
 
-test "a note that's only a no-break space doesn't explain a shortage" {
-  var state = short_of_bolts()
-  send_all(edit state, ["MATCH S1"])
-  expect send(edit state, "EXPLAIN S1 LAMP 2026-03-01 BOLT 7 other \u{a0}")
-    .starts_with("ERR syntax")
-  expect last_line(send(edit state, "MATCH S1")) == "OK resolving unexplained=1"
-}
-
+// protocol.tests has the cases of what counts as something to read.
 test "a shortage is explained only by a note with something to read" {
   var state = desk.factory()
   send_all(edit state, ["BATCH S1 LAMP 2026-03-01 40", "MATCH S1"])
   request = "EXPLAIN S1 LAMP 2026-03-01 BOLT 10 other"
-  for blank in ["\u{2800}", "\u{1d159}", "\u{fff9}", "\u{13430}", "\u{3164}", "\u{301}", "..."] {
-    expect send(edit state, "{request} {blank}").starts_with("ERR syntax ")
-    expect last_line(send(edit state, "MATCH S1")) == "OK resolving unexplained=1"
-  }
+  expect send(edit state, "{request} \u{2800}").starts_with("ERR syntax ")
+  expect last_line(send(edit state, "MATCH S1")) == "OK resolving unexplained=1"
 
   note = each("ñ", "发票", "#118")
   expect send(edit state, "{request} {note}") == "OK resolving"

@@ -33,19 +33,13 @@ test "if it's both too long and malformed, a recipe is over its limit and a clea
   }
 }
 
-fn explain_with(note: Str) -> Request { parse("EXPLAIN S1 LAMP 2026-03-01 BOLT 7 other {note}") }
-
-test "a note is refused if Unicode says that none of it can be seen" {
-  property = each("White_Space", "Default_Ignorable_Code_Point")
-  ranges = unicode.property_ranges(property) else panic("it's a Unicode property")
-  for range in ranges.chunks(2) {
-    for code in range[0]..=range[1] {
-      blank = Char(u32(code))
-      expect explain_with("{blank}") fails Rejection { code: :syntax, .. }
-      expect explain_with("{blank} \u{200b}\u{a0}") fails Rejection { code: :syntax, .. }
-    }
-  }
+test "no line makes the parser panic" (line: List<u8>) {
+  _ = parse(line) catch _ { return }
 }
+
+// ## Notes
+
+const explain_request = "EXPLAIN S1 LAMP 2026-03-01 BOLT 7 other"
 
 fn is_accepted(line: Str) -> Bool {
   _ = parse(line) catch rejection {
@@ -67,11 +61,24 @@ test "of all Unicode's characters, just the visible letters and decimal digits m
   }
 }
 
-test "a note with a letter or a digit is kept as it was typed" {
-  typed = each("7", "-7", "(٧)", "Peña", "发票", "factura\u{a0}118", "\u{feff}x\u{a0}")
-  expect explain_with(typed) is :command(:explain(_, _, _, _, _, note)) and note == typed
+test "blanks and punctuation don't make a note, alone or together" {
+  var unreadable = "\u{2800}\u{1d159}\u{fff9}\u{13430}\u{301}.".char_list()
+  for property in ["White_Space", "Default_Ignorable_Code_Point"] {
+    ranges = unicode.property_ranges(property) else panic("it's a Unicode property")
+    for range in ranges.chunks(2) {
+      for code in range[0]..=range[1] { unreadable.push(Char(u32(code))) }
+    }
+  }
+
+  for c in unreadable {
+    for note in ["{c}", "{c}{c}{c}", "{c} \u{200b}\u{a0}"] {
+      expect not is_accepted("{explain_request} {note}")
+    }
+  }
 }
 
-test "no line makes the parser panic" (line: List<u8>) {
-  _ = parse(line) catch _ { return }
+test "a note with a letter or a digit is kept as it was typed" {
+  typed = each("7", "-7", "(٧)", "Peña", "发票", "factura\u{a0}118", "\u{feff}x\u{a0}")
+  expect parse("{explain_request} {typed}") is :command(:explain(_, _, _, _, _, note))
+    and note == typed
 }

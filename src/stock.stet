@@ -95,18 +95,8 @@ pub fn Stock.allocate(edit self, need: Need, export_date: Date) -> Allocation {
   claim @entries.sum(entry => entry.open()) + need.used + need.scrap
     == before.sum(entry => entry.open()) + result.short
 
-  // **Oldest first.** If an entry is drawn on, every older eligible one has been used up.
-  claim every newer in 0..before.size {
-    every older in 0..before.size {
-      if @entries[newer].open() < before[newer].open()
-          and before[older].date < before[newer].date
-          and may_supply(before[older], need, export_date) {
-        @entries[older].open() == 0
-      }
-    }
-  }
-
-  // Of two entries with the same date, the older is the one whose name comes first.
+  // **Oldest first.** If an entry is drawn on, every older eligible one has been used up. Of two
+  // entries with the same date, the older is the one whose name comes first.
   claim every draw in result.draws {
     every i in 0..before.size {
       if (before[i].date, before[i].id) < (draw.entry_date, draw.entry)
