@@ -6,16 +6,20 @@ import ./declarations { Declaration }
 import ./state { State }
 import ./values { Amount, EntryId }
 
+// A table has no loop over its changes, so `all_changes` stands in for one where its result is
+// dropped. It goes on to the next change for as long as it's given true.
+const keep_going = true
+
 data Charge { exported: Amount = 0, scrapped: Amount = 0, paid: Amount = 0 }
 
 // Entries are charged just what the new declarations draw and the new clearances take, and are
 // refunded just what the newly reversed ones took.
 pub fn charges_match(before: State, after: State) -> Bool {
-  var drawn = Map<EntryId, Charge>()
+  var expected = Map<EntryId, Charge>()
   for declaration in new_declarations(before, after) {
     for batch in declaration.worksheet.batches {
       for draw in batch.lines.flat_map(line => line.allocation.draws) {
-        edit charge = drawn.get_or_insert(draw.entry, Charge {})
+        edit charge = expected.get_or_insert(draw.entry, Charge {})
         charge.exported += draw.exported
         charge.scrapped += draw.scrapped
       }
@@ -23,14 +27,14 @@ pub fn charges_match(before: State, after: State) -> Bool {
   }
 
   _ = after.clearances.all_changes(before.clearances, (_, was, now) => {
-    if was is some(clearance) { add_cleared(edit drawn, clearance, sign: -1) }
-    if now is some(clearance) { add_cleared(edit drawn, clearance, sign: 1) }
-    true
+    if was is some(clearance) { add_cleared(edit expected, clearance, sign: -1) }
+    if now is some(clearance) { add_cleared(edit expected, clearance, sign: 1) }
+    keep_going
   })
 
-  drawn.all((id, charge) => charge_between(before, after, id) == charge)
+  expected.all((id, charge) => charge_between(before, after, id) == charge)
     and after.entries.all_changes(before.entries, (id, _, _) => {
-      drawn.has(id) or charge_between(before, after, id) == Charge {}
+      expected.has(id) or charge_between(before, after, id) == Charge {}
     })
 }
 
@@ -126,7 +130,7 @@ fn new_declarations(before: State, after: State) -> List<Declaration> {
   var added = List<Declaration>()
   _ = after.declarations.all_changes(before.declarations, (_, was, now) => {
     if was is none and now is some(declaration) { added.push(declaration) }
-    true
+    keep_going
   })
 
   added

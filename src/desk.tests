@@ -38,8 +38,8 @@ pub fn state_after(lines: [Str]) -> State {
   state
 }
 
-// The parts, the recipe and the draft that the tests of clearances start from. S1 needs 40 bolts
-// and 13 of wire.
+// The entries, the recipe and the draft that a test of any command can start from. S1 needs 40
+// bolts and 13 of wire.
 pub const lamp_factory: List<Text> = [
   "IMPORT E1 BOLT 100 2026-01-10 2026-06-10",
   "IMPORT E2 WIRE 100 2026-01-10 2026-06-20",

@@ -63,7 +63,7 @@ pub fn Entry.is_older_than(self, other: Entry) -> Bool {
 }
 
 // Whether this is `was`, charged that many more millionths and otherwise the same.
-pub spec fn Entry.is_after(self, was: Entry, exported: Int, scrapped: Int) -> Bool {
+pub spec fn Entry.is_charged_version_of(self, was: Entry, exported: Int, scrapped: Int) -> Bool {
   (@id, @part, @date, @deadline, @arrived, @paid)
       == (was.id, was.part, was.date, was.deadline, was.arrived, was.paid)
     and @exported.units == was.exported.units + exported

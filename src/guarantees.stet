@@ -14,6 +14,40 @@ import ./stock { Allocation, Need, exported_by, may_supply, scrapped_by }
 import ./values { DocumentId, EntryId, Part, Product, Quantity, ShipmentId }
 import ./worksheets { MatchedBatch, Worksheet }
 
+// ## Rule 1: no more is taken from an entry than arrived
+
+// The entry exists, and no more than `arrived` has been exported, scrapped and paid from it.
+pub spec fn covers(arrived: Quantity, entry: Entry?) -> Bool {
+  entry is some(it) and it.exported.units + it.scrapped.units + it.paid.units <= arrived.units
+}
+
+// ## Rule 2: an entry isn't used before its date
+
+// A batch that was built before `day` draws on the entry.
+pub spec fn draws_before(declaration: Declaration, day: Date, id: EntryId) -> Bool {
+  any batch in declaration.worksheet.batches {
+    batch.id.built < day and any line in batch.lines {
+      any draw in line.allocation.draws { draw.entry == id }
+    }
+  }
+}
+
+// No sealed build from before `day` draws on the entry, and no unreversed clearance from before it
+// names it.
+pub spec fn is_unused_before(state: State, day: Date, id: EntryId) -> Bool {
+  is_undrawn = every shipment: ShipmentId {
+    if state.declarations.row(shipment) is some(it) { not draws_before(it, day, id) }
+  }
+
+  is_undrawn and every document: DocumentId {
+    if state.clearances.row(document) is some(it)
+        and it.reversal is none
+        and it.quantities.has(id) {
+      day <= it.date
+    }
+  }
+}
+
 // ## Rule 3: every shortage is explained
 
 pub spec fn is_explained(worksheet: Worksheet) -> Bool {
@@ -201,7 +235,7 @@ pub spec fn are_charged(before: State, after: State, allocations: [Allocation]) 
   every id: EntryId {
     (exported, scrapped) = (exported_from(allocations, id), scrapped_from(allocations, id))
     if before.entries.row(id) is some(was) {
-      after.entries.row(id) is some(now) and now.is_after(was, exported, scrapped)
+      after.entries.row(id) is some(now) and now.is_charged_version_of(was, exported, scrapped)
     } else {
       after.entries.row(id) is none and exported == 0 and scrapped == 0
     }
@@ -329,36 +363,6 @@ pub spec fn amends_nothing(before: State, after: State) -> Bool {
   every id: EntryId {
     if before.entries.row(id) is some(was) and after.entries.row(id) is some(now) {
       (now.arrived, now.date, now.deadline) == (was.arrived, was.date, was.deadline)
-    }
-  }
-}
-
-// The entry exists, and no more than `arrived` has been exported, scrapped and paid from it.
-pub spec fn covers(arrived: Quantity, entry: Entry?) -> Bool {
-  entry is some(it) and it.exported.units + it.scrapped.units + it.paid.units <= arrived.units
-}
-
-// A batch that was built before `day` draws on the entry.
-pub spec fn draws_before(declaration: Declaration, day: Date, id: EntryId) -> Bool {
-  any batch in declaration.worksheet.batches {
-    batch.id.built < day and any line in batch.lines {
-      any draw in line.allocation.draws { draw.entry == id }
-    }
-  }
-}
-
-// No sealed build from before `day` draws on the entry, and no unreversed clearance from before it
-// names it.
-pub spec fn is_unused_before(state: State, day: Date, id: EntryId) -> Bool {
-  is_undrawn = every shipment: ShipmentId {
-    if state.declarations.row(shipment) is some(it) { not draws_before(it, day, id) }
-  }
-
-  is_undrawn and every document: DocumentId {
-    if state.clearances.row(document) is some(it)
-        and it.reversal is none
-        and it.quantities.has(id) {
-      day <= it.date
     }
   }
 }

@@ -9,7 +9,7 @@ pub type Code =
   | exists    // Something already has that name.
   | drawn     // A sealed declaration draws on the entry, or a clearance names it.
   | dates     // Two dates are in the wrong order.
-  | recipe    // No recipe is in force.
+  | recipe    // No recipe is in force, or the scrap is of a part that isn't in the recipe.
   | stage     // The shipment's stage doesn't allow that, or the clearance is already reversed.
   | empty     // The shipment has no batches.
   | mismatch  // The explanation isn't for the quantity that's short.

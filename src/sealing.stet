@@ -96,7 +96,7 @@ fn charge_entries(edit state: State, declaration: Declaration) {
       if totals.get(other) is some(charged) and not _rest.has(other) {
         (old state).entries.row(other) is some(was)
           and state.entries.row(other) is some(now)
-          and now.is_after(was, charged.exported.units, charged.scrapped.units)
+          and now.is_charged_version_of(was, charged.exported.units, charged.scrapped.units)
       } else {
         state.entries.row(other) == (old state).entries.row(other)
       }

@@ -89,7 +89,11 @@ pub fn Stock.allocate(edit self, need: Need, export_date: Date) -> Allocation {
 
   claim every i in 0..before.size {
     id = before[i].id
-    @entries[i].is_after(before[i], exported_by(result.draws, id), scrapped_by(result.draws, id))
+    @entries[i].is_charged_version_of(
+      before[i],
+      exported_by(result.draws, id),
+      scrapped_by(result.draws, id),
+    )
   }
 
   claim @entries.sum(entry => entry.open()) + need.used + need.scrap

@@ -30,7 +30,11 @@ spec fn mirrors(stock: Stock, part: Part, entries: Entries, given: [Allocation])
     entries.row(entry.id) is some(stored)
       and stored.part == part
       and stored.open() > 0
-      and entry.is_after(stored, exported_from(given, entry.id), scrapped_from(given, entry.id))
+      and entry.is_charged_version_of(
+        stored,
+        exported_from(given, entry.id),
+        scrapped_from(given, entry.id),
+      )
   }
 
   are_charged and every id: EntryId {
