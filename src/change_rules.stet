@@ -31,6 +31,7 @@ pub State is saved_state.Stored {
       proved require amends_nothing(before, after)
         or any id: EntryId { edits_only(before, after, id) }
 
+      proof changes_keep_books(before, after)
       proved require if books_agree(before) { books_agree(after) }
       proved require if names_agree(before) { names_agree(after) }
       proved require if stages_agree(before) { stages_agree(after) }

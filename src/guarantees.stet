@@ -403,3 +403,20 @@ pub spec fn stages_agree(state: State) -> Bool {
 pub proof fn new_state_agrees() {
   claim books_agree(State {}) and names_agree(State {}) and stages_agree(State {})
 }
+
+// Every change is of one of these four kinds, and each keeps the books in agreement. Taking them
+// one at a time keeps the proof short, so that an unrelated edit doesn't lose it.
+pub proof fn changes_keep_books(before: State, after: State) {
+  claim if books_agree(before) and charges_nothing(before, after) { books_agree(after) }
+  claim every id: ShipmentId {
+    if books_agree(before) and seals(before, after, id) { books_agree(after) }
+  }
+
+  claim every document: DocumentId {
+    if books_agree(before) and clears(before, after, document) { books_agree(after) }
+  }
+
+  claim every document: DocumentId {
+    if books_agree(before) and reverses(before, after, document) { books_agree(after) }
+  }
+}

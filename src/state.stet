@@ -9,8 +9,8 @@ import ./clearances { Clearance }
 import ./declarations { Declaration }
 import ./entries { Entry }
 import ./guarantees {
-  amends_nothing, books_agree, charges_nothing, clears, edits_only, names_agree, reverses, seals,
-  stages_agree,
+  amends_nothing, books_agree, changes_keep_books, charges_nothing, clears, edits_only, names_agree,
+  reverses, seals, stages_agree,
 }
 import ./recipes { Recipes }
 import ./rejection { Rejection }
