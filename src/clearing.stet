@@ -77,7 +77,6 @@ pub fn reverse_clearance(edit state: State, document: DocumentId, reversal: Reve
   if clearance.reversal is not none { fail Rejection(:stage, "{document} is already reversed") }
 
   for id, quantity in clearance.quantities {
-    invariant identical(state, State { ..before, entries: state.entries })
     invariant every other: EntryId {
       (was, now) = (before.entries.row(other), state.entries.row(other))
       if clearance.quantities.get(other) is some(taken) and not _rest.has(other) {

@@ -32,7 +32,11 @@ pub fn match_shipment(edit state: State, id: ShipmentId) -> Reply {
   worksheet = worksheets.work_out(state, id)
   for done, matched in worksheet.batches {
     invariant identical(state, State { ..old state, batches: state.batches })
+
+    // Recording shortages leaves the units and the scrap alone, so the draws will be the same.
     invariant has_same_drafts(state, old state, id)
+
+    // Each batch so far keeps just the explanations that the worksheet shows.
     invariant every i in 0..done {
       state.batches.row((id, worksheet.batches[i].id)) is some(recorded)
         and offers(recorded, worksheet.batches[i].lines)

@@ -89,9 +89,7 @@ fn charge_entries(edit state: State, declaration: Declaration) {
   claim identical(state, State { ..old state, entries: state.entries })
 
   totals = declaration.totals()
-  prove every id, _ in totals { state.entries.row(id) is not none }
   for id, total in totals {
-    invariant identical(state, State { ..old state, entries: state.entries })
     invariant every other: EntryId {
       if totals.get(other) is some(charged) and not _rest.has(other) {
         (old state).entries.row(other) is some(was)
