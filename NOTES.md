@@ -21,7 +21,6 @@ Entries:
 - An entry that's been drawn on or cleared is closed by clearing what's open.
 
 Recipes and drafts:
-- Recipes are flat: one lists imported parts directly, and a part has no recipe of its own.
 - A recipe for the same product and date replaces the earlier one, for every shipment that isn't sealed. Recipes can't be removed.
 - A batch needs a recipe in force on its build day, and can't be built after the export date.
 - Scrap has to be of a part in the batch's recipe. Once declared, it's drawn even if a corrected recipe drops that part.
@@ -29,8 +28,7 @@ Recipes and drafts:
 
 Matching:
 - A shipment with no batches can't be matched.
-- An entry is eligible if it's dated on or before the build day, and its deadline is on or after the export date.
-- Entries of the same date are drawn on by name, and batches of the same day draw by product name. Names are compared as text. A batch's products draw before its scrap.
+- Batches of the same day draw by product name. Wherever names decide an order, they're compared as text.
 - Matching reserves nothing. The first shipment to be sealed gets the parts, even if another was built earlier. A clearance takes from what's open when it's recorded, whatever its date, and so can take parts from a ready shipment.
 
 Explanations:
